@@ -1,0 +1,55 @@
+// A jury office's server. README.md describes its protocol.
+import cli
+import net
+import system
+import server/config
+import server/listener
+import server/state_machine
+import ./queries
+import ./talk { Office }
+import ./term { Term }
+
+// Draws jury panels from a seeded pool.
+type Action =
+  | serve(ServeOptions)  // take clerks' requests for one term
+
+Action is cli.Cli
+
+data ServeOptions {
+  listen: net.Address,  // where clerks connect
+  data: cli.File,       // the folder that holds this term
+}
+
+// The exit code is 2 for a bad option, 3 if the data is in use, 4 if it's damaged, and 1 for any
+// other failure.
+fn main() {
+  match cli.read<Action>("jury") {
+    :serve(options) => serve(options)
+  }
+}
+
+fn serve(options: ServeOptions) {
+  system.private_file_modes()  // so that this machine's other users can't read what it saves
+  with Office = state_machine.new() {
+    state_machine.run(
+      Office,
+      options.data.path(),
+      () => Term(),
+      execute: (term, request) => term.execute(request),
+      look_up: queries.answer,
+      serve: () => listen(options.listen),
+    )
+  }
+}
+
+fn listen(address: net.Address) {
+  has_listened = listener.serve(
+    address.host,
+    address.port,
+    talk.options,
+    port => Console.line("listening on {address.line_with_port(port)}"),
+    connection => talk.handle_connection(edit connection),
+    talk.send_goodbye,
+  )
+  if not has_listened { fail config.exit_error(1, "can't listen") }
+}

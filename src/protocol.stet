@@ -1,0 +1,44 @@
+// Parses a clerk's line. README.md lists the commands.
+import ./names { JurorId }
+import ./queries { Query }
+import ./term { Request }
+
+pub type Message = request(Request) | query(Query)
+
+// Why a line couldn't be parsed.
+pub type Malformed = unknown_command | wrong_arguments | bad_juror | repeated_juror(JurorId)
+
+// The words that follow ERR in the reply.
+pub fn Malformed.words(self) -> Text {
+  match self {
+    :unknown_command => "unknown-command"
+    :wrong_arguments => "wrong-arguments"
+    :bad_juror => "bad-juror"
+    :repeated_juror(id) => "repeated-juror {id}"
+  }
+}
+
+pub fn parse(line: Str) -> Message {
+  words = line.words().list()
+  match words {
+    ["SUMMON", _, ..] => :request(:summon(parse_jurors(words[1..])))
+    ["JUROR", id] => :query(:juror(parse_juror(id)))
+    [word, ..] if is_command(word) => fail Malformed.wrong_arguments
+    else => fail Malformed.unknown_command
+  }
+}
+
+fn is_command(word: Str) -> Bool { word is "SUMMON" | "JUROR" }
+
+fn parse_juror(word: Str) -> JurorId { JurorId.of(word) else fail Malformed.bad_juror }
+
+// A juror who is listed twice is probably a slip for someone else, so that's refused.
+fn parse_jurors(words: [Str]) -> List<JurorId> {
+  var ids = Set<JurorId>()
+  for word in words {
+    id = parse_juror(word)
+    if not ids.add(id) { fail Malformed.repeated_juror(id) }
+  }
+
+  ids.keys()
+}

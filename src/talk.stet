@@ -1,0 +1,66 @@
+// Handles one clerk's connection. Every request goes to the one task that owns the term, which runs
+// them one at a time and saves each before it's answered.
+import error
+import net
+import server/listener
+import server/state_machine
+import ./names { JurorId }
+import ./protocol { Malformed }
+import ./queries { Query }
+import ./refusal { Refusal }
+import ./term { Request, Term }
+
+pub shared port Office = state_machine.Machine<Term, Request, Query, List<JurorId>, Refusal, Text>
+
+const max_line_size = 64 << 10
+
+pub const options: listener.Options = listener.Options {
+  idle_timeout: 12h,  // A clerk may stay connected through a day in court.
+  request_read_timeout: 60s,
+  shutdown_timeout: 4s,
+  files_per_connection: 0,
+  memory_per_connection: 16 * max_line_size,
+}
+
+pub fn handle_connection(edit connection: listener.Connection) {
+  loop {
+    connection.mark_idle()  // A shutdown doesn't wait for a connection that is between requests.
+    line = connection.read_line(max_line_size).utf8_lossy()
+    reply = respond(line) catch e {
+      match e {
+        // The client may be speaking another protocol, so its later lines mustn't run as commands.
+        Malformed(:unknown_command) => return connection.send("ERR unknown-command\n")
+        Malformed(fault) => "ERR {fault.words()}"
+        Refusal(refusal) => "ERR {refusal.words()}"
+
+        // Its later lines may count on this one, so they mustn't run either.
+        error.Error(failure) => {
+          Log.line("can't carry out a request: {failure}")
+          word = if failure.had_no_effect() { "down" } else { "unconfirmed" }
+          return connection.send("ERR {word}\n")
+        }
+      }
+    }
+
+    connection.send("{reply}\n")
+  }
+}
+
+fn respond(line: Str) -> Text {
+  match protocol.parse(line) {
+    :query(query) => state_machine.look_up(Office, query)
+    :request(request) => {
+      _ = state_machine.execute(Office, request)
+      "OK"
+    }
+  }
+}
+
+// The listener calls this whenever a connection ends, unless handle_connection returned normally.
+pub fn send_goodbye(socket: net.Conn, reason: listener.EndReason) {
+  match reason {
+    :full => _ = Net.write(socket, "ERR busy\n")
+    :too_long => _ = Net.write(socket, "ERR line-too-long\n")
+    :draining | :idle | :stopped(_) | :closed | :aborted => {}
+  }
+}

@@ -1,0 +1,24 @@
+// One term of court, which is all that the server saves.
+import bytes { Bytes }
+import ./names { JurorId }
+import ./pool { Pool }
+
+// A request that changes the pool.
+pub type Request = summon(jurors: List<JurorId>)
+
+pub Request is Bytes
+
+pub type Term { pub readonly pool: Pool }
+
+pub Term is Bytes
+
+pub fn Term.new() -> Term { Term { pool: Pool() } }
+
+// Carries out a request, and returns the jurors that it drew.
+pub fn Term.execute(edit self, request: Request) -> List<JurorId> {
+  match request {
+    :summon(jurors) => @pool.summon(jurors)
+  }
+
+  []
+}
