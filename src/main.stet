@@ -5,6 +5,7 @@ import system
 import server/config
 import server/listener
 import server/state_machine
+import ./names { Seed }
 import ./queries
 import ./talk { Office }
 import ./term { Term }
@@ -18,6 +19,7 @@ Action is cli.Cli
 data ServeOptions {
   listen: net.Address,  // where clerks connect
   data: cli.File,       // the folder that holds this term
+  seed: Seed,           // the seed that was announced for this term
 }
 
 // The exit code is 2 for a bad option, 3 if the data is in use, 4 if it's damaged, and 1 for any
@@ -34,11 +36,21 @@ fn serve(options: ServeOptions) {
     state_machine.run(
       Office,
       options.data.path(),
-      () => Term(),
+      () => Term(options.seed),
       execute: (term, request) => term.execute(request),
       look_up: queries.answer,
-      serve: () => listen(options.listen),
+      serve: () => {
+        check_seed(options.seed)
+        listen(options.listen)
+      },
     )
+  }
+}
+
+// A folder keeps the seed that it began with, so another seed means that it's the wrong folder.
+fn check_seed(seed: Seed) {
+  if state_machine.look_up(Office, :seed) != "OK {seed}" {
+    fail config.exit_error(2, "--data holds a term with another seed")
   }
 }
 

@@ -1,10 +1,13 @@
 // These tests run the real main on a simulated network, disk and clock.
-import server/scenarios { checkpoint, power_loss, send_sigterm, start, write_bytes }
+import tasks
+import server/scenarios { checkpoint, power_loss, run_command, send_sigterm, start, write_bytes }
 
 with scenarios
 
+const serve_words: Str = "serve --listen 127.0.0.1:8090 --data data"
+
 fn with_server(scenario: fn()) {
-  scenarios.run(main, settings: ["serve", "--listen", "127.0.0.1:8090", "--data", "data"], scenario)
+  scenarios.run(main, settings: "{serve_words} --seed spring".words().list(), scenario)
 }
 
 // Sends a request on the named connection, which stays open. Returns the reply, which is empty if
@@ -30,6 +33,11 @@ test "a slip in a command leaves the connection open" {
     expect send("office", "SUMMON") == "ERR wrong-arguments"
     expect send("office", "SUMMON a") == "ERR bad-juror"
     expect send("office", "SUMMON A B A") == "ERR repeated-juror A"
+    for size in ["0", "-1", "x", "9223372036854775808"] {
+      expect send("office", "DRAW lee {size}") == "ERR bad-size"
+    }
+
+    expect send("office", "DRAW = 1") == "ERR bad-panel"
     expect send("office", " SUMMON  A B\r") == "OK"
   })
 }
@@ -54,5 +62,43 @@ test "a shutdown doesn't wait for an idle clerk" {
     send_sigterm()
     expect since.exit_codes() == [0]
     expect checkpoint().at - since.at < 1000
+  })
+}
+
+// With this seed, the first draw ranks these jurors GCBDFHEA, and the second EBAHGCDF.
+fn summon_eight() { expect send("office", "SUMMON A B C D E F G H") == "OK" }
+
+test "a draw gives exactly the number asked for, or is refused and affects no later draw" {
+  with_server(() => {
+    summon_eight()
+    expect send("clerk", "DRAW lee 3") == "OK G C B"
+    expect send("clerk", "DRAW lee 3") == "ERR panel-exists lee"
+    expect send("clerk", "DRAW cho 6") == "ERR too-few 5"
+    expect send("clerk", "DRAW cho 9223372036854775807") == "ERR too-few 5"
+    expect send("clerk", "PANEL cho") == "ERR no-such-panel cho"
+    expect send("clerk", "AVAILABLE") == "OK 5"
+    expect send("clerk", "DRAW cho 5") == "OK E A H D F"
+    expect send("clerk", "DRAW day 1") == "ERR too-few 0"
+    expect send("clerk", "JUROR C") == "OK on-panel lee"
+    expect send("clerk", "PANEL lee") == "OK G C B"
+  })
+}
+
+test "clerks who draw at once get the same panels as if they had taken turns" {
+  with_server(() => {
+    summon_eight()
+    replies = simulate(only: [], () => tasks.map_index(3, i => send("c{i}", "DRAW room-{i} 3")))
+    expect replies.sorted() == ["ERR too-few 2", "OK E A H", "OK G C B"]
+  })
+}
+
+test "a term's seed can't be changed" {
+  with_server(() => {
+    send_sigterm()
+    outcome = run_command("{serve_words} --seed autumn")
+    expect outcome.exit_code == 2 and outcome.stderr.contains("a term with another seed")
+
+    start([])
+    expect send("clerk", "SEED") == "OK spring"
   })
 }

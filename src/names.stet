@@ -4,6 +4,20 @@
 // Only capitals are allowed, so that one person can't be summoned as both J7 and j7.
 pub type JurorId = Text where is_juror_id(it)
 
+// A clerk names each panel, typically after its case.
+pub type PanelName = Text where is_panel_name(it)
+
+pub type Seed = Text where is_seed(it), "must be 1 to 256 ASCII characters, with no spaces"
+
 fn is_juror_id(text: Str) -> Bool {
   1 <= text.size <= 32 and text.bytes.all(c => c is 'A'..='Z' | '0'..='9' | '-')
+}
+
+fn is_panel_name(text: Str) -> Bool {
+  1 <= text.size <= 64
+    and text.bytes.all(c => c is 'A'..='Z' | 'a'..='z' | '0'..='9' | '-' | '_' | '.' | ':' | '/')
+}
+
+fn is_seed(text: Str) -> Bool {
+  1 <= text.size <= 256 and text.bytes.all(c => c is '!'..='~')
 }

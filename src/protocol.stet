@@ -1,12 +1,19 @@
 // Parses a clerk's line. README.md lists the commands.
-import ./names { JurorId }
+import ./names { JurorId, PanelName }
+import ./pool { PanelSize }
 import ./queries { Query }
 import ./term { Request }
 
 pub type Message = request(Request) | query(Query)
 
 // Why a line couldn't be parsed.
-pub type Malformed = unknown_command | wrong_arguments | bad_juror | repeated_juror(JurorId)
+pub type Malformed =
+  | unknown_command
+  | wrong_arguments
+  | bad_juror
+  | bad_panel
+  | bad_size
+  | repeated_juror(JurorId)
 
 // The words that follow ERR in the reply.
 pub fn Malformed.words(self) -> Text {
@@ -14,6 +21,8 @@ pub fn Malformed.words(self) -> Text {
     :unknown_command => "unknown-command"
     :wrong_arguments => "wrong-arguments"
     :bad_juror => "bad-juror"
+    :bad_panel => "bad-panel"
+    :bad_size => "bad-size"
     :repeated_juror(id) => "repeated-juror {id}"
   }
 }
@@ -22,13 +31,26 @@ pub fn parse(line: Str) -> Message {
   words = line.words().list()
   match words {
     ["SUMMON", _, ..] => :request(:summon(parse_jurors(words[1..])))
+    ["DRAW", panel, size] => :request(:draw(parse_panel(panel), parse_size(size)))
+    ["SEED"] => :query(:seed)
+    ["AVAILABLE"] => :query(:available)
     ["JUROR", id] => :query(:juror(parse_juror(id)))
+    ["PANEL", panel] => :query(:panel(parse_panel(panel)))
     [word, ..] if is_command(word) => fail Malformed.wrong_arguments
     else => fail Malformed.unknown_command
   }
 }
 
-fn is_command(word: Str) -> Bool { word is "SUMMON" | "JUROR" }
+fn is_command(word: Str) -> Bool {
+  word is "SUMMON" | "DRAW" | "SEED" | "AVAILABLE" | "JUROR" | "PANEL"
+}
+
+fn parse_panel(word: Str) -> PanelName { PanelName.of(word) else fail Malformed.bad_panel }
+
+fn parse_size(word: Str) -> PanelSize {
+  number = word.parse_digits(10) else fail Malformed.bad_size
+  PanelSize.of(number) else fail Malformed.bad_size
+}
 
 fn parse_juror(word: Str) -> JurorId { JurorId.of(word) else fail Malformed.bad_juror }
 

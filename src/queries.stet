@@ -1,9 +1,9 @@
 // The requests that only read.
-import ./names { JurorId }
+import ./names { JurorId, PanelName }
 import ./pool { Juror }
 import ./term { Term }
 
-pub type Query = juror(JurorId)
+pub type Query = seed | available | juror(JurorId) | panel(PanelName)
 
 // Returns the reply.
 pub fn answer(term: Term, query: Query) -> Text {
@@ -13,12 +13,16 @@ pub fn answer(term: Term, query: Query) -> Text {
 
 fn look_up(term: Term, query: Query) -> Text {
   match query {
+    :seed => term.pool.seed
+    :available => "{term.pool.available().size}"
     :juror(id) => describe_juror(term.pool.juror(id))
+    :panel(name) => term.pool.panel(name).drawn.join(" ")
   }
 }
 
 fn describe_juror(juror: Juror) -> Text {
   match juror.place {
     :in_pool => "available"
+    :on_panel(name) => "on-panel {name}"
   }
 }

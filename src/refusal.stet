@@ -1,12 +1,20 @@
-import ./names { JurorId }
+import ./names { JurorId, PanelName }
 
 // Why a well-formed request was refused. A refused request changes nothing.
-pub type Refusal = already_summoned(JurorId) | no_such_juror(JurorId)
+pub type Refusal =
+  | already_summoned(JurorId)
+  | no_such_juror(JurorId)
+  | too_few(available: Size)
+  | panel_exists(PanelName)
+  | no_such_panel(PanelName)
 
 // The words that follow ERR in the reply.
 pub fn Refusal.words(self) -> Text {
   match self {
     :already_summoned(id) => "already-summoned {id}"
     :no_such_juror(id) => "no-such-juror {id}"
+    :too_few(available) => "too-few {available}"
+    :panel_exists(name) => "panel-exists {name}"
+    :no_such_panel(name) => "no-such-panel {name}"
   }
 }

@@ -50,8 +50,8 @@ fn respond(line: Str) -> Text {
   match protocol.parse(line) {
     :query(query) => state_machine.look_up(Office, query)
     :request(request) => {
-      _ = state_machine.execute(Office, request)
-      "OK"
+      drawn = state_machine.execute(Office, request)
+      if drawn.is_empty() { "OK" } else { "OK {drawn.join(" ")}" }
     }
   }
 }

@@ -1,10 +1,10 @@
 // One term of court, which is all that the server saves.
 import bytes { Bytes }
-import ./names { JurorId }
-import ./pool { Pool }
+import ./names { JurorId, PanelName, Seed }
+import ./pool { PanelSize, Pool }
 
 // A request that changes the pool.
-pub type Request = summon(jurors: List<JurorId>)
+pub type Request = summon(jurors: List<JurorId>) | draw(panel: PanelName, size: PanelSize)
 
 pub Request is Bytes
 
@@ -12,12 +12,13 @@ pub type Term { pub readonly pool: Pool }
 
 pub Term is Bytes
 
-pub fn Term.new() -> Term { Term { pool: Pool() } }
+pub fn Term.new(seed: Seed) -> Term { Term { pool: Pool(seed) } }
 
 // Carries out a request, and returns the jurors that it drew.
 pub fn Term.execute(edit self, request: Request) -> List<JurorId> {
   match request {
     :summon(jurors) => @pool.summon(jurors)
+    :draw(panel, size) => return @pool.draw(panel, size)
   }
 
   []
