@@ -9,6 +9,13 @@ pub type PanelName = Text where is_panel_name(it)
 
 pub type Seed = Text where is_seed(it), "must be 1 to 256 ASCII characters, with no spaces"
 
+// Writes jurors for the end of a line, with a space before each.
+pub fn listed(ids: [JurorId]) -> Text {
+  var text = ""
+  for id in ids { text.add(" {id}") }
+  text
+}
+
 fn is_juror_id(text: Str) -> Bool {
   1 <= text.size <= 32 and text.bytes.all(c => c is 'A'..='Z' | '0'..='9' | '-')
 }

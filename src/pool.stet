@@ -7,11 +7,13 @@ import ./lottery
 import ./names { JurorId, PanelName, Seed }
 import ./refusal { Refusal }
 
-pub type Place = in_pool | on_panel(PanelName)
+// Who is on a panel is recorded here alone, so there's no way to put a juror on two.
+pub type Place = in_pool | on_panel(PanelName) | served
 
 pub data Juror { place: Place = :in_pool }
 
-pub data Panel { drawn: List<JurorId> }
+// `drawn` is the panel as it was drawn, including those who have since left it.
+pub data Panel { drawn: List<JurorId>, is_open: Bool = true }
 
 pub type PanelSize = Int where it >= 1
 
@@ -38,6 +40,15 @@ pub fn Pool.available(self) -> List<JurorId> {
   @jurors.keys().filter(id => @jurors[id].place is :in_pool)
 }
 
+// The jurors who are still on a panel, in the order that they were drawn.
+pub fn Pool.members(self, name: PanelName) -> List<JurorId> {
+  @panel(name).drawn.filter(id => @is_on_panel(id, name))
+}
+
+fn Pool.is_on_panel(self, id: JurorId, name: PanelName) -> Bool {
+  @jurors.get(id) is some(juror) and juror.place == :on_panel(name)
+}
+
 pub fn Pool.summon(edit self, ids: [JurorId]) {
   for id in ids {
     if @jurors.has(id) { fail Refusal.already_summoned(id) }
@@ -56,4 +67,34 @@ pub fn Pool.draw(edit self, name: PanelName, size: PanelSize) -> List<JurorId> {
   for id in drawn { @jurors[id].place = :on_panel(name) }
   @panels[name] = Panel { drawn }
   drawn
+}
+
+// Sends jurors back from a panel to the pool.
+pub fn Pool.excuse(edit self, name: PanelName, ids: [JurorId]) {
+  @check_members(name, ids)
+  for id in ids { @jurors[id].place = :in_pool }
+}
+
+// Records that these members of a panel were chosen to serve, which finishes their term.
+pub fn Pool.serve(edit self, name: PanelName, ids: [JurorId]) {
+  @check_members(name, ids)
+  for id in ids { @jurors[id].place = :served }
+}
+
+// Ends a panel. Those who are still on it weren't chosen, and go back to the pool.
+pub fn Pool.close(edit self, name: PanelName) {
+  @check_open(name)
+  for id in @members(name) { @jurors[id].place = :in_pool }
+  @panels[name].is_open = false
+}
+
+fn Pool.check_open(self, name: PanelName) {
+  if not @panel(name).is_open { fail Refusal.panel_closed(name) }
+}
+
+fn Pool.check_members(self, name: PanelName, ids: [JurorId]) {
+  @check_open(name)
+  for id in ids {
+    if not @is_on_panel(id, name) { fail Refusal.not_on_panel(id) }
+  }
 }

@@ -32,17 +32,22 @@ pub fn parse(line: Str) -> Message {
   match words {
     ["SUMMON", _, ..] => :request(:summon(parse_jurors(words[1..])))
     ["DRAW", panel, size] => :request(:draw(parse_panel(panel), parse_size(size)))
+    ["EXCUSE", panel, _, ..] => :request(:excuse(parse_panel(panel), parse_jurors(words[2..])))
+    ["SERVE", panel, _, ..] => :request(:serve(parse_panel(panel), parse_jurors(words[2..])))
+    ["CLOSE", panel] => :request(:close(parse_panel(panel)))
     ["SEED"] => :query(:seed)
     ["AVAILABLE"] => :query(:available)
     ["JUROR", id] => :query(:juror(parse_juror(id)))
     ["PANEL", panel] => :query(:panel(parse_panel(panel)))
+    ["MEMBERS", panel] => :query(:members(parse_panel(panel)))
     [word, ..] if is_command(word) => fail Malformed.wrong_arguments
     else => fail Malformed.unknown_command
   }
 }
 
 fn is_command(word: Str) -> Bool {
-  word is "SUMMON" | "DRAW" | "SEED" | "AVAILABLE" | "JUROR" | "PANEL"
+  word is "SUMMON" | "DRAW" | "EXCUSE" | "SERVE" | "CLOSE" | "SEED" | "AVAILABLE" | "JUROR"
+    | "PANEL" | "MEMBERS"
 }
 
 fn parse_panel(word: Str) -> PanelName { PanelName.of(word) else fail Malformed.bad_panel }

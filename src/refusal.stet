@@ -7,6 +7,8 @@ pub type Refusal =
   | too_few(available: Size)
   | panel_exists(PanelName)
   | no_such_panel(PanelName)
+  | panel_closed(PanelName)
+  | not_on_panel(JurorId)
 
 // The words that follow ERR in the reply.
 pub fn Refusal.words(self) -> Text {
@@ -16,5 +18,7 @@ pub fn Refusal.words(self) -> Text {
     :too_few(available) => "too-few {available}"
     :panel_exists(name) => "panel-exists {name}"
     :no_such_panel(name) => "no-such-panel {name}"
+    :panel_closed(name) => "panel-closed {name}"
+    :not_on_panel(id) => "not-on-panel {id}"
   }
 }

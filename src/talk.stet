@@ -49,10 +49,7 @@ pub fn handle_connection(edit connection: listener.Connection) {
 fn respond(line: Str) -> Text {
   match protocol.parse(line) {
     :query(query) => state_machine.look_up(Office, query)
-    :request(request) => {
-      drawn = state_machine.execute(Office, request)
-      if drawn.is_empty() { "OK" } else { "OK {drawn.join(" ")}" }
-    }
+    :request(request) => "OK{names.listed(state_machine.execute(Office, request))}"
   }
 }
 
