@@ -13,3 +13,10 @@
 5. Nobody drops out of the pool: a juror who is sent back, isn't chosen or has reached the deferral date can be drawn again.
 6. The seed and the log give every panel again, member for member and in the same order, whatever the clerks did at the same time.
 7. What a clerk was told is done stays done, through a crash or a power cut.
+
+## Other rules
+- Juror IDs and panel names are compared exactly. A panel's name can't be used again, even after it's closed.
+- A request that lists several jurors is done for all of them or for none.
+- Jurors can be summoned at any time in the term.
+- A deferral replaces any earlier one, even with an earlier date. Its date can't be before today, and deferring to today cancels it.
+- A request's date is the court's date when its line arrived. If the clock is set back to before a deferral date, that deferral holds again.

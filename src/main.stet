@@ -2,6 +2,8 @@
 import cli
 import net
 import system
+import tzdata
+import zone { Zone }
 import server/config
 import server/listener
 import server/state_machine
@@ -20,6 +22,7 @@ data ServeOptions {
   listen: net.Address,  // where clerks connect
   data: cli.File,       // the folder that holds this term
   seed: Seed,           // the seed that was announced for this term
+  zone: Text,           // the court's time zone, such as America/Chicago
 }
 
 // The exit code is 2 for a bad option, 3 if the data is in use, 4 if it's damaged, and 1 for any
@@ -32,16 +35,18 @@ fn main() {
 
 fn serve(options: ServeOptions) {
   system.private_file_modes()  // so that this machine's other users can't read what it saves
+  court_zone = tzdata.load(options.zone)
+    else fail config.exit_error(2, "--zone must name a time zone, such as America/Chicago")
   with Office = state_machine.new() {
     state_machine.run(
       Office,
       options.data.path(),
       () => Term(options.seed),
-      execute: (term, request) => term.execute(request),
+      execute: (term, command) => term.execute(command),
       look_up: queries.answer,
       serve: () => {
         check_seed(options.seed)
-        listen(options.listen)
+        listen(options.listen, court_zone)
       },
     )
   }
@@ -54,13 +59,13 @@ fn check_seed(seed: Seed) {
   }
 }
 
-fn listen(address: net.Address) {
+fn listen(address: net.Address, court_zone: Zone) {
   has_listened = listener.serve(
     address.host,
     address.port,
     talk.options,
     port => Console.line("listening on {address.line_with_port(port)}"),
-    connection => talk.handle_connection(edit connection),
+    connection => talk.handle_connection(edit connection, court_zone),
     talk.send_goodbye,
   )
   if not has_listened { fail config.exit_error(1, "can't listen") }

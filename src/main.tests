@@ -1,10 +1,13 @@
 // These tests run the real main on a simulated network, disk and clock.
 import tasks
-import server/scenarios { checkpoint, power_loss, run_command, send_sigterm, start, write_bytes }
+import time
+import server/scenarios {
+  checkpoint, move_clock, power_loss, run_command, send_sigterm, start, write_bytes,
+}
 
 with scenarios
 
-const serve_words: Str = "serve --listen 127.0.0.1:8090 --data data"
+const serve_words: Str = "serve --listen 127.0.0.1:8090 --data data --zone America/Chicago"
 
 fn with_server(scenario: fn()) {
   scenarios.run(main, settings: "{serve_words} --seed spring".words().list(), scenario)
@@ -37,6 +40,7 @@ test "a slip in a command leaves the connection open" {
       expect send("office", "DRAW lee {size}") == "ERR bad-size"
     }
 
+    expect send("office", "DEFER A 2027-02-29") == "ERR bad-date"
     expect send("office", "DRAW = 1") == "ERR bad-panel"
     expect send("office", " SUMMON  A B\r") == "OK"
   })
@@ -143,5 +147,56 @@ test "when a juror is excused and chosen at once, only one of those happens" {
       simulate(only: [], () => tasks.map(["EXCUSE", "SERVE"], verb => send(verb, "{verb} lee G")))
     expect replies.sorted() == ["ERR not-on-panel G", "OK"]
     expect send("clerk", "JUROR G") == if replies[0] == "OK" { "OK available" } else { "OK served" }
+  })
+}
+
+fn set_clock(timestamp: Str) {
+  moment = time.parse(timestamp) else panic("that isn't a timestamp")
+  move_clock(moment - Moment.from_ms(checkpoint().at))
+}
+
+test "a deferral ends at midnight where the court is, and holds again if the clock goes back" {
+  with_server(() => {
+    set_clock("2027-03-01T09:00:00-06:00")
+    expect send("office", "SUMMON A") == "OK"
+    expect send("office", "DEFER A 2027-03-02") == "OK"
+
+    set_clock("2027-03-01T23:59:00-06:00")
+    expect send("clerk", "JUROR A") == "OK deferred 2027-03-02"
+    expect send("clerk", "DRAW lee 1") == "ERR too-few 0"
+
+    set_clock("2027-03-02T00:00:01-06:00")
+    expect send("clerk", "JUROR A") == "OK available"
+    expect send("clerk", "DRAW lee 1") == "OK A"
+    expect send("clerk", "CLOSE lee") == "OK"
+
+    set_clock("2027-03-01T23:59:00-06:00")
+    expect send("clerk", "DRAW cho 1") == "ERR too-few 0"
+  })
+}
+
+test "a deferral takes a juror off a panel, outlasts that panel, and can be corrected" {
+  with_server(() => {
+    set_clock("2027-03-01T09:00:00-06:00")
+    summon_eight()
+    expect send("clerk", "DRAW lee 3") == "OK G C B"
+    expect send("clerk", "DEFER C 9999-12-31") == "OK"
+    expect send("clerk", "MEMBERS lee") == "OK G B"
+    expect send("clerk", "SERVE lee B") == "OK"
+    expect send("clerk", "CLOSE lee") == "OK"
+    expect send("clerk", "AVAILABLE") == "OK 6"
+
+    expect send("clerk", "DEFER B 2027-03-05") == "ERR already-served B"
+    expect send("clerk", "DEFER Z 2027-03-05") == "ERR no-such-juror Z"
+    expect send("clerk", "DEFER C 2027-02-28") == "ERR date-past"
+    expect send("clerk", "DEFER C 2027-03-01") == "OK"
+    expect send("clerk", "AVAILABLE") == "OK 7"
+  })
+}
+
+test "the server doesn't start with a time zone that it doesn't know" {
+  scenarios.run(main, autostart: false, () => {
+    outcome = run_command("serve --listen 127.0.0.1:8090 --data data --seed spring --zone Chicago")
+    expect outcome.exit_code == 2 and outcome.stderr.contains("--zone must name a time zone")
   })
 }

@@ -3,6 +3,7 @@
 // The state machine doesn't undo a refused request, so each method makes all of its checks before
 // its first edit.
 import bytes { Bytes }
+import time { Date }
 import ./lottery
 import ./names { JurorId, PanelName, Seed }
 import ./refusal { Refusal }
@@ -10,7 +11,12 @@ import ./refusal { Refusal }
 // Who is on a panel is recorded here alone, so there's no way to put a juror on two.
 pub type Place = in_pool | on_panel(PanelName) | served
 
-pub data Juror { place: Place = :in_pool }
+// A deferral is kept after it ends, so that it still holds if the clock is set back.
+pub data Juror { place: Place = :in_pool, deferred_to: Date? = none }
+
+pub fn Juror.is_available(self, today: Date) -> Bool {
+  @place is :in_pool and (@deferred_to else today) <= today
+}
 
 // `drawn` is the panel as it was drawn, including those who have since left it.
 pub data Panel { drawn: List<JurorId>, is_open: Bool = true }
@@ -36,8 +42,8 @@ pub fn Pool.panel(self, name: PanelName) -> Panel {
 }
 
 // The jurors that a draw would choose among.
-pub fn Pool.available(self) -> List<JurorId> {
-  @jurors.keys().filter(id => @jurors[id].place is :in_pool)
+pub fn Pool.available(self, today: Date) -> List<JurorId> {
+  @jurors.keys().filter(id => @jurors[id].is_available(today))
 }
 
 // The jurors who are still on a panel, in the order that they were drawn.
@@ -58,9 +64,9 @@ pub fn Pool.summon(edit self, ids: [JurorId]) {
 }
 
 // Opens a panel, and returns its members in the order that they were drawn.
-pub fn Pool.draw(edit self, name: PanelName, size: PanelSize) -> List<JurorId> {
+pub fn Pool.draw(edit self, name: PanelName, size: PanelSize, today: Date) -> List<JurorId> {
   if @panels.has(name) { fail Refusal.panel_exists(name) }
-  candidates = @available()
+  candidates = @available(today)
   if candidates.size < size { fail Refusal.too_few(candidates.size) }
 
   drawn = lottery.pick(@seed, @panels.size + 1, candidates, size)
@@ -73,6 +79,14 @@ pub fn Pool.draw(edit self, name: PanelName, size: PanelSize) -> List<JurorId> {
 pub fn Pool.excuse(edit self, name: PanelName, ids: [JurorId]) {
   @check_members(name, ids)
   for id in ids { @jurors[id].place = :in_pool }
+}
+
+// Keeps a juror out of draws before `date`, and takes them off their panel if they're on one. It
+// replaces any earlier deferral, so that a wrong date can be put right.
+pub fn Pool.defer(edit self, id: JurorId, date: Date, today: Date) {
+  if @juror(id).place is :served { fail Refusal.already_served(id) }
+  if date < today { fail Refusal.date_past }
+  @jurors[id] = Juror { place: :in_pool, deferred_to: date }
 }
 
 // Records that these members of a panel were chosen to serve, which finishes their term.

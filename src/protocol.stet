@@ -1,4 +1,5 @@
 // Parses a clerk's line. README.md lists the commands.
+import time { Date }
 import ./names { JurorId, PanelName }
 import ./pool { PanelSize }
 import ./queries { Query }
@@ -13,6 +14,7 @@ pub type Malformed =
   | bad_juror
   | bad_panel
   | bad_size
+  | bad_date
   | repeated_juror(JurorId)
 
 // The words that follow ERR in the reply.
@@ -23,21 +25,23 @@ pub fn Malformed.words(self) -> Text {
     :bad_juror => "bad-juror"
     :bad_panel => "bad-panel"
     :bad_size => "bad-size"
+    :bad_date => "bad-date"
     :repeated_juror(id) => "repeated-juror {id}"
   }
 }
 
-pub fn parse(line: Str) -> Message {
+pub fn parse(line: Str, today: Date) -> Message {
   words = line.words().list()
   match words {
     ["SUMMON", _, ..] => :request(:summon(parse_jurors(words[1..])))
     ["DRAW", panel, size] => :request(:draw(parse_panel(panel), parse_size(size)))
     ["EXCUSE", panel, _, ..] => :request(:excuse(parse_panel(panel), parse_jurors(words[2..])))
+    ["DEFER", id, date] => :request(:defer(parse_juror(id), parse_date(date)))
     ["SERVE", panel, _, ..] => :request(:serve(parse_panel(panel), parse_jurors(words[2..])))
     ["CLOSE", panel] => :request(:close(parse_panel(panel)))
     ["SEED"] => :query(:seed)
-    ["AVAILABLE"] => :query(:available)
-    ["JUROR", id] => :query(:juror(parse_juror(id)))
+    ["AVAILABLE"] => :query(:available(today))
+    ["JUROR", id] => :query(:juror(parse_juror(id), today))
     ["PANEL", panel] => :query(:panel(parse_panel(panel)))
     ["MEMBERS", panel] => :query(:members(parse_panel(panel)))
     [word, ..] if is_command(word) => fail Malformed.wrong_arguments
@@ -46,8 +50,8 @@ pub fn parse(line: Str) -> Message {
 }
 
 fn is_command(word: Str) -> Bool {
-  word is "SUMMON" | "DRAW" | "EXCUSE" | "SERVE" | "CLOSE" | "SEED" | "AVAILABLE" | "JUROR"
-    | "PANEL" | "MEMBERS"
+  word is "SUMMON" | "DRAW" | "EXCUSE" | "DEFER" | "SERVE" | "CLOSE" | "SEED" | "AVAILABLE"
+    | "JUROR" | "PANEL" | "MEMBERS"
 }
 
 fn parse_panel(word: Str) -> PanelName { PanelName.of(word) else fail Malformed.bad_panel }
@@ -56,6 +60,8 @@ fn parse_size(word: Str) -> PanelSize {
   number = word.parse_digits(10) else fail Malformed.bad_size
   PanelSize.of(number) else fail Malformed.bad_size
 }
+
+fn parse_date(word: Str) -> Date { Date.parse(word) else fail Malformed.bad_date }
 
 fn parse_juror(word: Str) -> JurorId { JurorId.of(word) else fail Malformed.bad_juror }
 

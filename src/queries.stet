@@ -1,9 +1,15 @@
 // The requests that only read.
+import time { Date }
 import ./names { JurorId, PanelName }
 import ./pool { Juror, Panel }
 import ./term { Term }
 
-pub type Query = seed | available | juror(JurorId) | panel(PanelName) | members(PanelName)
+pub type Query =
+  | seed
+  | available(today: Date)
+  | juror(id: JurorId, today: Date)
+  | panel(PanelName)
+  | members(PanelName)
 
 // Returns the reply.
 pub fn answer(term: Term, query: Query) -> Text {
@@ -13,15 +19,17 @@ pub fn answer(term: Term, query: Query) -> Text {
 fn look_up(term: Term, query: Query) -> Text {
   match query {
     :seed => "OK {term.pool.seed}"
-    :available => "OK {term.pool.available().size}"
-    :juror(id) => "OK {describe_juror(term.pool.juror(id))}"
+    :available(today) => "OK {term.pool.available(today).size}"
+    :juror(id, today) => "OK {describe_juror(term.pool.juror(id), today)}"
     :panel(name) => "OK {describe_panel(term.pool.panel(name))}"
     :members(name) => "OK{names.listed(term.pool.members(name))}"
   }
 }
 
-fn describe_juror(juror: Juror) -> Text {
+fn describe_juror(juror: Juror, today: Date) -> Text {
   match juror.place {
+    :in_pool if juror.deferred_to is some(date) and not juror.is_available(today) =>
+      "deferred {date}"
     :in_pool => "available"
     :on_panel(name) => "on-panel {name}"
     :served => "served"

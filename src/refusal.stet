@@ -9,6 +9,8 @@ pub type Refusal =
   | no_such_panel(PanelName)
   | panel_closed(PanelName)
   | not_on_panel(JurorId)
+  | already_served(JurorId)
+  | date_past
 
 // The words that follow ERR in the reply.
 pub fn Refusal.words(self) -> Text {
@@ -20,5 +22,7 @@ pub fn Refusal.words(self) -> Text {
     :no_such_panel(name) => "no-such-panel {name}"
     :panel_closed(name) => "panel-closed {name}"
     :not_on_panel(id) => "not-on-panel {id}"
+    :already_served(id) => "already-served {id}"
+    :date_past => "date-past"
   }
 }

@@ -2,15 +2,17 @@
 // them one at a time and saves each before it's answered.
 import error
 import net
+import time { Date }
+import zone { Zone }
 import server/listener
 import server/state_machine
 import ./names { JurorId }
 import ./protocol { Malformed }
 import ./queries { Query }
 import ./refusal { Refusal }
-import ./term { Request, Term }
+import ./term { Command, Term }
 
-pub shared port Office = state_machine.Machine<Term, Request, Query, List<JurorId>, Refusal, Text>
+pub shared port Office = state_machine.Machine<Term, Command, Query, List<JurorId>, Refusal, Text>
 
 const max_line_size = 64 << 10
 
@@ -22,11 +24,11 @@ pub const options: listener.Options = listener.Options {
   memory_per_connection: 16 * max_line_size,
 }
 
-pub fn handle_connection(edit connection: listener.Connection) {
+pub fn handle_connection(edit connection: listener.Connection, court_zone: Zone) {
   loop {
     connection.mark_idle()  // A shutdown doesn't wait for a connection that is between requests.
     line = connection.read_line(max_line_size).utf8_lossy()
-    reply = respond(line) catch e {
+    reply = respond(line, court_zone.to_local(Clock.now()).date) catch e {
       match e {
         // The client may be speaking another protocol, so its later lines mustn't run as commands.
         Malformed(:unknown_command) => return connection.send("ERR unknown-command\n")
@@ -46,10 +48,13 @@ pub fn handle_connection(edit connection: listener.Connection) {
   }
 }
 
-fn respond(line: Str) -> Text {
-  match protocol.parse(line) {
+fn respond(line: Str, today: Date) -> Text {
+  match protocol.parse(line, today) {
     :query(query) => state_machine.look_up(Office, query)
-    :request(request) => "OK{names.listed(state_machine.execute(Office, request))}"
+    :request(request) => {
+      drawn = state_machine.execute(Office, Command { today, request })
+      "OK{names.listed(drawn)}"
+    }
   }
 }
 

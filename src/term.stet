@@ -1,5 +1,6 @@
 // One term of court, which is all that the server saves.
 import bytes { Bytes }
+import time { Date }
 import ./names { JurorId, PanelName, Seed }
 import ./pool { PanelSize, Pool }
 
@@ -8,10 +9,15 @@ pub type Request =
   | summon(jurors: List<JurorId>)
   | draw(panel: PanelName, size: PanelSize)
   | excuse(panel: PanelName, jurors: List<JurorId>)
+  | defer(juror: JurorId, date: Date)
   | serve(panel: PanelName, jurors: List<JurorId>)
   | close(panel: PanelName)
 
-pub Request is Bytes
+// A request with the court's date when it arrived. The rules never read the clock, so a command
+// gives the same result whenever it's run again.
+pub data Command { today: Date, request: Request }
+
+pub Command is Bytes
 
 pub type Term { pub readonly pool: Pool }
 
@@ -20,11 +26,12 @@ pub Term is Bytes
 pub fn Term.new(seed: Seed) -> Term { Term { pool: Pool(seed) } }
 
 // Carries out a request, and returns the jurors that it drew.
-pub fn Term.execute(edit self, request: Request) -> List<JurorId> {
-  match request {
+pub fn Term.execute(edit self, command: Command) -> List<JurorId> {
+  match command.request {
     :summon(jurors) => @pool.summon(jurors)
-    :draw(panel, size) => return @pool.draw(panel, size)
+    :draw(panel, size) => return @pool.draw(panel, size, command.today)
     :excuse(panel, jurors) => @pool.excuse(panel, jurors)
+    :defer(juror, date) => @pool.defer(juror, date, command.today)
     :serve(panel, jurors) => @pool.serve(panel, jurors)
     :close(panel) => @pool.close(panel)
   }

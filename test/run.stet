@@ -15,6 +15,8 @@ fn main() {
     "data",
     "--seed",
     "spring",
+    "--zone",
+    "UTC",
   ])
   :started(server) = exec.start(command, exec.Start { output: :pipe, error: :inherit })
     else panic("the server didn't start")
