@@ -20,3 +20,4 @@
 - Jurors can be summoned at any time in the term.
 - A deferral replaces any earlier one, even with an earlier date. Its date can't be before today, and deferring to today cancels it.
 - A request's date is the court's date when its line arrived. If the clock is set back to before a deferral date, that deferral holds again.
+- Refused requests change nothing, so they aren't in the log.

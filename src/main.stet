@@ -54,7 +54,7 @@ fn serve(options: ServeOptions) {
 
 // A folder keeps the seed that it began with, so another seed means that it's the wrong folder.
 fn check_seed(seed: Seed) {
-  if state_machine.look_up(Office, :seed) != "OK {seed}" {
+  if state_machine.look_up(Office, :seed).text != "OK {seed}\n" {
     fail config.exit_error(2, "--data holds a term with another seed")
   }
 }

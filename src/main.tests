@@ -200,3 +200,30 @@ test "the server doesn't start with a time zone that it doesn't know" {
     expect outcome.exit_code == 2 and outcome.stderr.contains("--zone must name a time zone")
   })
 }
+
+test "the log has every request that was carried out, in order, through a restart" {
+  with_server(() => {
+    set_clock("2027-03-01T09:00:00-06:00")
+    expect send("office", "LOG") == "OK 0"
+    summon_eight()
+    expect send("clerk", "DRAW lee 9") == "ERR too-few 8"
+    expect send("clerk", "DRAW lee 3") == "OK G C B"
+    expect send("clerk", "DEFER C 2027-03-08") == "OK"
+
+    start([])
+    set_clock("2027-03-02T09:00:00-06:00")
+    for request in ["EXCUSE lee G", "SERVE lee B", "CLOSE lee"] {
+      expect send("later", request) == "OK"
+    }
+
+    expect send("later", "LOG") == """
+      OK 6
+      1 2027-03-01 SUMMON A B C D E F G H
+      2 2027-03-01 DRAW lee 3 = G C B
+      3 2027-03-01 DEFER C 2027-03-08
+      4 2027-03-02 EXCUSE lee G
+      5 2027-03-02 SERVE lee B
+      6 2027-03-02 CLOSE lee
+      """
+  })
+}

@@ -44,6 +44,7 @@ pub fn parse(line: Str, today: Date) -> Message {
     ["JUROR", id] => :query(:juror(parse_juror(id), today))
     ["PANEL", panel] => :query(:panel(parse_panel(panel)))
     ["MEMBERS", panel] => :query(:members(parse_panel(panel)))
+    ["LOG"] => :query(:log)
     [word, ..] if is_command(word) => fail Malformed.wrong_arguments
     else => fail Malformed.unknown_command
   }
@@ -51,7 +52,7 @@ pub fn parse(line: Str, today: Date) -> Message {
 
 fn is_command(word: Str) -> Bool {
   word is "SUMMON" | "DRAW" | "EXCUSE" | "DEFER" | "SERVE" | "CLOSE" | "SEED" | "AVAILABLE"
-    | "JUROR" | "PANEL" | "MEMBERS"
+    | "JUROR" | "PANEL" | "MEMBERS" | "LOG"
 }
 
 fn parse_panel(word: Str) -> PanelName { PanelName.of(word) else fail Malformed.bad_panel }

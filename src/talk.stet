@@ -7,12 +7,12 @@ import zone { Zone }
 import server/listener
 import server/state_machine
 import ./names { JurorId }
-import ./protocol { Malformed }
-import ./queries { Query }
+import ./protocol { Malformed, Message }
+import ./queries { Query, Reply }
 import ./refusal { Refusal }
 import ./term { Command, Term }
 
-pub shared port Office = state_machine.Machine<Term, Command, Query, List<JurorId>, Refusal, Text>
+pub shared port Office = state_machine.Machine<Term, Command, Query, List<JurorId>, Refusal, Reply>
 
 const max_line_size = 64 << 10
 
@@ -28,14 +28,16 @@ pub fn handle_connection(edit connection: listener.Connection, court_zone: Zone)
   loop {
     connection.mark_idle()  // A shutdown doesn't wait for a connection that is between requests.
     line = connection.read_line(max_line_size).utf8_lossy()
-    reply = respond(line, court_zone.to_local(Clock.now()).date) catch e {
+    today = court_zone.to_local(Clock.now()).date
+    respond(edit connection, protocol.parse(line, today), today) catch e {
       match e {
         // The client may be speaking another protocol, so its later lines mustn't run as commands.
         Malformed(:unknown_command) => return connection.send("ERR unknown-command\n")
-        Malformed(fault) => "ERR {fault.words()}"
-        Refusal(refusal) => "ERR {refusal.words()}"
+        Malformed(fault) => connection.send("ERR {fault.words()}\n")
+        Refusal(refusal) => connection.send("ERR {refusal.words()}\n")
+        listener.EndReason(reason) => fail reason
 
-        // Its later lines may count on this one, so they mustn't run either.
+        // The clerk's later lines may count on this one, so they mustn't run either.
         error.Error(failure) => {
           Log.line("can't carry out a request: {failure}")
           word = if failure.had_no_effect() { "down" } else { "unconfirmed" }
@@ -43,17 +45,22 @@ pub fn handle_connection(edit connection: listener.Connection, court_zone: Zone)
         }
       }
     }
-
-    connection.send("{reply}\n")
   }
 }
 
-fn respond(line: Str, today: Date) -> Text {
-  match protocol.parse(line, today) {
-    :query(query) => state_machine.look_up(Office, query)
+fn respond(edit connection: listener.Connection, message: Message, today: Date) {
+  match message {
     :request(request) => {
       drawn = state_machine.execute(Office, Command { today, request })
-      "OK{names.listed(drawn)}"
+      connection.send("OK{names.listed(drawn)}\n")
+    }
+    :query(first) => {
+      var next: Query? = first
+      while next is some(query) {
+        reply = state_machine.look_up(Office, query)
+        connection.send(reply.text)
+        next = reply.rest
+      }
     }
   }
 }

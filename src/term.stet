@@ -19,22 +19,28 @@ pub data Command { today: Date, request: Request }
 
 pub Command is Bytes
 
-pub type Term { pub readonly pool: Pool }
+// A command that was carried out, and the jurors that it drew.
+pub data Entry { command: Command, drawn: List<JurorId> }
+
+// The state machine's own log is dropped at each snapshot, so the term keeps one for a challenge.
+pub type Term { pub readonly pool: Pool, pub readonly log: List<Entry> = [] }
 
 pub Term is Bytes
 
 pub fn Term.new(seed: Seed) -> Term { Term { pool: Pool(seed) } }
 
-// Carries out a request, and returns the jurors that it drew.
+// Carries out a command and logs it. Returns the jurors that it drew.
 pub fn Term.execute(edit self, command: Command) -> List<JurorId> {
+  var drawn = List<JurorId>()
   match command.request {
     :summon(jurors) => @pool.summon(jurors)
-    :draw(panel, size) => return @pool.draw(panel, size, command.today)
+    :draw(panel, size) => drawn = @pool.draw(panel, size, command.today)
     :excuse(panel, jurors) => @pool.excuse(panel, jurors)
     :defer(juror, date) => @pool.defer(juror, date, command.today)
     :serve(panel, jurors) => @pool.serve(panel, jurors)
     :close(panel) => @pool.close(panel)
   }
 
-  []
+  @log.push(Entry { command, drawn })
+  drawn
 }
