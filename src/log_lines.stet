@@ -2,8 +2,10 @@
 // goes on to give the panel:
 //
 //     2 2027-03-01 DRAW lee 3 = G C B
+import time { Date }
 import ./names
-import ./term { Entry, Request }
+import ./protocol
+import ./term { Command, Entry, Request }
 
 pub fn format(number: Int, entry: Entry) -> Text {
   line = "{number} {entry.command.today} {format_request(entry.command.request)}"
@@ -19,4 +21,15 @@ fn format_request(request: Request) -> Text {
     :serve(panel, jurors) => "SERVE {panel}{names.listed(jurors)}"
     :close(panel) => "CLOSE {panel}"
   }
+}
+
+// Returns none unless the line is an entry with this number.
+pub fn parse(number: Int, line: Str) -> Entry? {
+  (date, rest) = (try line.strip_prefix("{number} ")).cut(' ')
+  today = try Date.parse(date)
+  (request_text, panel_text) = (try rest).cut('=')
+  message = protocol.parse(request_text, today) catch _ { return none }
+  :request(request) = message else return none
+  drawn = protocol.parse_jurors((panel_text else "").words().list()) catch _ { return none }
+  Entry { command: Command { today, request }, drawn }
 }

@@ -1,5 +1,6 @@
 // A jury office's server. README.md describes its protocol.
 import cli
+import io
 import net
 import system
 import tzdata
@@ -9,12 +10,15 @@ import server/listener
 import server/state_machine
 import ./names { Seed }
 import ./queries
+import ./replay
 import ./talk { Office }
 import ./term { Term }
 
 // Draws jury panels from a seeded pool.
 type Action =
   | serve(ServeOptions)  // take clerks' requests for one term
+  // check that a seed gives the panels in a saved reply to LOG
+  | replay(log: cli.File, ReplayOptions)
 
 Action is cli.Cli
 
@@ -25,11 +29,16 @@ data ServeOptions {
   zone: Text,           // the court's time zone, such as America/Chicago
 }
 
+data ReplayOptions {
+  seed: Seed,  // the seed that was announced for the term
+}
+
 // The exit code is 2 for a bad option, 3 if the data is in use, 4 if it's damaged, and 1 for any
-// other failure.
+// other failure, including a log that doesn't replay.
 fn main() {
   match cli.read<Action>("jury") {
     :serve(options) => serve(options)
+    :replay(log, options) => print_replay(log.path(), options.seed)
   }
 }
 
@@ -69,4 +78,15 @@ fn listen(address: net.Address, court_zone: Zone) {
     talk.send_goodbye,
   )
   if not has_listened { fail config.exit_error(1, "can't listen") }
+}
+
+fn print_replay(log: Path, seed: Seed) {
+  term = replay.replay(seed, io.read(log).utf8_lossy()) catch replay.Discrepancy(discrepancy) {
+    Console.print("MISMATCH: {discrepancy.explanation()}")
+    fail config.exit_error(1, "the log doesn't replay")
+  }
+
+  for name, panel in term.pool.panels { Console.print("{name}{names.listed(panel.drawn)}") }
+  requests = term.log.size.with_noun("request", "requests")
+  Console.print("MATCH: {term.pool.panels.size.with_noun("panel", "panels")} from {requests}")
 }

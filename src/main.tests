@@ -2,7 +2,7 @@
 import tasks
 import time
 import server/scenarios {
-  checkpoint, move_clock, power_loss, run_command, send_sigterm, start, write_bytes,
+  checkpoint, move_clock, power_loss, run_command, send_sigterm, start, write_bytes, write_file,
 }
 
 with scenarios
@@ -225,5 +225,36 @@ test "the log has every request that was carried out, in order, through a restar
       5 2027-03-02 SERVE lee B
       6 2027-03-02 CLOSE lee
       """
+  })
+}
+
+fn replay_log(seed: Str) -> scenarios.CommandResult {
+  write_file("term.log", "{send("auditor", "LOG")}\n")
+  run_command("replay --seed {seed} term.log")
+}
+
+test "the seed and the log give the panels that clerks got at the same time" {
+  with_server(() => {
+    summon_eight()
+    replies = simulate(only: [], () => tasks.map_index(3, i => {
+      drawn = send("clerk-{i}", "DRAW room-{i} 2")
+      expect send("clerk-{i}", "CLOSE room-{i}") == "OK"
+      drawn.replace("OK", "room-{i}")
+    }))
+
+    outcome = replay_log("spring")
+    expect outcome.exit_code == 0
+    expect outcome.stdout.lines().sorted().join("\n")
+      == "MATCH: 3 panels from 7 requests\n{replies.join("\n")}"
+  })
+}
+
+test "a replay with another seed fails" {
+  with_server(() => {
+    summon_eight()
+    expect send("clerk", "DRAW lee 3") == "OK G C B"
+    outcome = replay_log("autumn")
+    expect outcome.exit_code == 1
+    expect outcome.stdout == "MISMATCH: entry 2 doesn't match, since the seed gives: E C A\n"
   })
 }

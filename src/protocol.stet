@@ -67,7 +67,7 @@ fn parse_date(word: Str) -> Date { Date.parse(word) else fail Malformed.bad_date
 fn parse_juror(word: Str) -> JurorId { JurorId.of(word) else fail Malformed.bad_juror }
 
 // A juror who is listed twice is probably a slip for someone else, so that's refused.
-fn parse_jurors(words: [Str]) -> List<JurorId> {
+pub fn parse_jurors(words: [Str]) -> List<JurorId> {
   var ids = Set<JurorId>()
   for word in words {
     id = parse_juror(word)
