@@ -2,7 +2,8 @@
 import tasks
 import time
 import server/scenarios {
-  checkpoint, move_clock, power_loss, run_command, send_sigterm, start, write_bytes, write_file,
+  checkpoint, move_clock, power_loss, run_command, send_sigterm, set_disk_fault, start, wait,
+  write_bytes, write_file,
 }
 
 with scenarios
@@ -256,5 +257,41 @@ test "a replay with another seed fails" {
     outcome = replay_log("autumn")
     expect outcome.exit_code == 1
     expect outcome.stdout == "MISMATCH: entry 2 doesn't match, since the seed gives: E C A\n"
+  })
+}
+
+test "a draw that can't be saved is refused, and uses up nobody" {
+  with_server(() => {
+    summon_eight()
+    set_disk_fault(:full)
+    expect send("clerk", "DRAW lee 3") == "ERR down"
+    expect send("reader", "AVAILABLE") == "OK 8"
+
+    set_disk_fault(:ok)
+    wait(1m)
+    expect send("reader", "DRAW lee 3") == "OK G C B"
+  })
+}
+
+// This runs many times, each with a different fault inside `simulate`: a crash, a power loss, a
+// full disk or a failed sync, at each write and sync in turn.
+test "whatever fails, a confirmed draw is kept, a retry draws no second panel, and the log replays" {
+  with_server(() => {
+    summon_eight()
+    reply = simulate(() => send("clerk", "DRAW lee 3"))
+
+    wait(1m)
+    retry = send("retry", "DRAW lee 3")
+    match reply {
+      "OK G C B" => expect retry == "ERR panel-exists lee"
+      "ERR down" => expect retry == "OK G C B"
+      "ERR unconfirmed" | "" => expect retry is "ERR panel-exists lee" | "OK G C B"
+      else => panic("the draw got {reply}")
+    }
+
+    expect send("retry", "DRAW cho 2") == "OK E A"
+    power_loss()
+    start([])
+    expect replay_log("spring").stdout == "lee G C B\ncho E A\nMATCH: 2 panels from 3 requests\n"
   })
 }

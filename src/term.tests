@@ -1,0 +1,108 @@
+// Compares the term with a plain model of SPEC.md and README.md, which shares none of its rules.
+import sha256
+import sim
+import ./queries
+import ./replay
+
+type Model {
+  summoned: List<JurorId> = [],
+  served: List<JurorId> = [],
+  deferrals: Map<JurorId, Date> = Map(),
+  open_panels: Map<PanelName, List<JurorId>> = Map(),
+  used_names: List<PanelName> = [],
+}
+
+fn Model.available(self, today: Date) -> List<JurorId> {
+  @summoned.filter(id => {
+    is_deferred = @deferrals.get(id) is some(date) and today < date
+    not is_deferred and not @served.has(id) and not @open_panels.any((_, ids) => ids.has(id))
+  })
+}
+
+// Returns the jurors drawn, or none for a refusal.
+fn Model.execute(edit self, request: Request, today: Date) -> List<JurorId>? {
+  match request {
+    :summon(ids) => {
+      if ids.any(id => @summoned.has(id)) { return none }
+      @summoned.extend(ids)
+    }
+    :draw(name, size) => {
+      if @used_names.has(name) or @available(today).size < size { return none }
+      @used_names.push(name)
+      ranked = @available(today).sorted_by(id => sha256.sha256("spring {@used_names.size} {id}"))
+      @open_panels[name] = ranked[..size]
+      return ranked[..size]
+    }
+    :excuse(name, ids) | :serve(name, ids) => {
+      edit members = @open_panels.get(name) else return none
+      if not ids.all(id => members.has(id)) { return none }
+      members.retain(id => not ids.has(id))
+      if request is :serve(_, _) { @served.extend(ids) }
+    }
+    :defer(deferred, date) => {
+      if not @summoned.has(deferred) or @served.has(deferred) or date < today { return none }
+      for _, edit members in @open_panels { members.retain(id => id != deferred) }
+      @deferrals[deferred] = date
+    }
+    :close(name) => _ = try @open_panels.swap_remove(name)
+  }
+
+  List<JurorId>()
+}
+
+fn any_date() -> Date { Date { year: 2027, month: 3, day: 1 + Sim.below(4) } }
+fn any_juror() -> JurorId { JurorId("J{Sim.below(7)}") }
+
+fn any_jurors() -> List<JurorId> {
+  Set.of(List.filled_by(1 + Sim.below(2), _ => any_juror())).keys()
+}
+
+// It names one of the latest panels, or the next.
+fn any_request(panel_count: Size) -> Request {
+  panel = PanelName("room-{panel_count - Sim.below(3)}")
+  match Sim.below(7) {
+    0 => :summon(any_jurors())
+    1 | 2 => :draw(panel, PanelSize(1 + Sim.below(4)))
+    3 => :excuse(panel, any_jurors())
+    4 => :defer(any_juror(), any_date())
+    5 => :serve(panel, any_jurors())
+    else => :close(panel)
+  }
+}
+
+fn whole_log(term: Term) -> Text {
+  var text = "", next: queries.Query? = :log
+  while next is some(query) {
+    reply = queries.answer(term, query)
+    text.add(reply.text)
+    next = reply.rest
+  }
+
+  text
+}
+
+// The date jumps both ways, as a wrong clock's would.
+test "a term agrees with the model, is the same after it's saved, and replays from its log" {
+  simulate(() => {
+    var term = Term("spring"), model = Model {}
+    for _ in 0..120 {
+      (today, request) = (any_date(), any_request(model.used_names.size))
+      before = term
+      drawn: List<JurorId>? = term.execute(Command { today, request }) catch refusal {
+        expect term == before
+        if refusal is :too_few(available) { expect available == model.available(today).size }
+        none
+      }
+
+      expect drawn == model.execute(request, today)
+      expect term.pool.available(today) == model.available(today)
+      for name in model.used_names {
+        expect term.pool.panel(name).is_open == model.open_panels.has(name)
+        expect term.pool.members(name) == (model.open_panels.get(name) else [])
+      }
+    }
+
+    expect bytes.try_decode<Term>(bytes.encode(term)) == term
+    expect replay.replay("spring", whole_log(term)) == term
+  })
+}
