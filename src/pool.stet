@@ -8,6 +8,9 @@ import ./lottery
 import ./names { JurorId, PanelName, Seed }
 import ./refusal { Refusal }
 
+// A draw makes a ticket for every available juror, so this bounds how long other clerks wait.
+const max_jurors = 100_000
+
 // Who is on a panel is recorded here alone, so there's no way to put a juror on two.
 pub type Place = in_pool | on_panel(PanelName) | served
 
@@ -60,6 +63,7 @@ pub fn Pool.summon(edit self, ids: [JurorId]) {
     if @jurors.has(id) { fail Refusal.already_summoned(id) }
   }
 
+  if @jurors.size + ids.size > max_jurors { fail Refusal.pool_full }
   for id in ids { @jurors[id] = Juror {} }
 }
 

@@ -11,6 +11,8 @@ pub type Refusal =
   | not_on_panel(JurorId)
   | already_served(JurorId)
   | date_past
+  | pool_full
+  | log_full
 
 // The words that follow ERR in the reply.
 pub fn Refusal.words(self) -> Text {
@@ -24,5 +26,7 @@ pub fn Refusal.words(self) -> Text {
     :not_on_panel(id) => "not-on-panel {id}"
     :already_served(id) => "already-served {id}"
     :date_past => "date-past"
+    :pool_full => "pool-full"
+    :log_full => "log-full"
   }
 }

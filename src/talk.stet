@@ -21,7 +21,7 @@ pub const options: listener.Options = listener.Options {
   request_read_timeout: 60s,
   shutdown_timeout: 4s,
   files_per_connection: 0,
-  memory_per_connection: 16 * max_line_size,
+  memory_per_connection: 8 << 20,  // enough to send the whole pool as one panel
 }
 
 pub fn handle_connection(edit connection: listener.Connection, court_zone: Zone) {

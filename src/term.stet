@@ -3,6 +3,10 @@ import bytes { Bytes }
 import time { Date }
 import ./names { JurorId, PanelName, Seed }
 import ./pool { PanelSize, Pool }
+import ./refusal { Refusal }
+
+// The log is kept in memory, and takes no more entries once its weight reaches this.
+const max_log_weight = 1_000_000
 
 // A request that changes the pool.
 pub type Request =
@@ -22,8 +26,19 @@ pub Command is Bytes
 // A command that was carried out, and the jurors that it drew.
 pub data Entry { command: Command, drawn: List<JurorId> }
 
+// One for the entry, and one for each juror that it lists.
+fn Entry.weight(self) -> Int {
+  listed = match @command.request {
+    :summon(jurors) | :excuse(_, jurors) | :serve(_, jurors) => jurors.size
+    :draw(_, _) => @drawn.size
+    :defer(_, _) | :close(_) => 0
+  }
+
+  1 + listed
+}
+
 // The state machine's own log is dropped at each snapshot, so the term keeps one for a challenge.
-pub type Term { pub readonly pool: Pool, pub readonly log: List<Entry> = [] }
+pub type Term { pub readonly pool: Pool, pub readonly log: List<Entry> = [], log_weight: Int = 0 }
 
 pub Term is Bytes
 
@@ -31,6 +46,8 @@ pub fn Term.new(seed: Seed) -> Term { Term { pool: Pool(seed) } }
 
 // Carries out a command and logs it. Returns the jurors that it drew.
 pub fn Term.execute(edit self, command: Command) -> List<JurorId> {
+  if @log_weight >= max_log_weight { fail Refusal.log_full }
+
   var drawn = List<JurorId>()
   match command.request {
     :summon(jurors) => @pool.summon(jurors)
@@ -41,6 +58,8 @@ pub fn Term.execute(edit self, command: Command) -> List<JurorId> {
     :close(panel) => @pool.close(panel)
   }
 
-  @log.push(Entry { command, drawn })
+  entry = Entry { command, drawn }
+  @log_weight += entry.weight()
+  @log.push(entry)
   drawn
 }

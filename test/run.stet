@@ -1,30 +1,108 @@
-// Tries the built server on real sockets. It's run in an empty folder, with the program's path in
-// PROGRAM and a free port in PORT.
+// Tries the built server on real sockets, with the largest term that it allows and many clerks at
+// once. It's run in an empty folder, with the program's path in PROGRAM and a free port in PORT.
 import exec
+import io
 import net
 import settings
+import tasks
+import server/listener { Connection }
+
+const pool_size = 100_000
+const clerk_count = 40
 
 fn main() {
   program = Env.get("PROGRAM") else panic("PROGRAM isn't set")
   port = settings.port("PORT") else panic("PORT isn't set")
-  command = exec.any_program(program, [
-    "serve",
-    "--listen",
-    "127.0.0.1:{port}",
-    "--data",
-    "data",
-    "--seed",
-    "spring",
-    "--zone",
-    "UTC",
-  ])
+
+  first_server = start_server(program, port)
+  as_clerk(port, clerk => fill_pool(edit clerk))
+  draw_at_once(port)
+  _ = exec.stop(first_server, :kill, 10s)
+
+  second_server = start_server(program, port)
+  as_clerk(port, clerk => fill_log(edit clerk))
+  stop_server(second_server)
+
+  third_server = start_server(program, port)
+  as_clerk(port, clerk => save_log(edit clerk))
+  stop_server(third_server)
+
+  report = exec.output(exec.any_program(program, ["replay", "--seed", "spring", "term.log"]))
+  if report.lines().last() != "MATCH: 49 panels from 197 requests" { panic("the replay is wrong") }
+}
+
+// IDs are as long as they can be, and each line is nearly so.
+fn fill_pool(edit clerk: Connection) {
+  for batch in List.filled_by(pool_size, number => number.zero_pad(32)).chunks(1_980) {
+    expect_reply(edit clerk, "SUMMON {batch.join(" ")}", "OK")
+  }
+
+  expect_reply(edit clerk, "SUMMON EXTRA", "ERR pool-full")
+}
+
+fn draw_at_once(port: net.Port) {
+  panels = tasks.map_index(clerk_count, room => {
+    as_clerk(port, clerk => draw(edit clerk, "room-{room}", 60))
+  })
+
+  if Set.of(panels.flat_map(panel => panel)).size != clerk_count * 60 {
+    panic("a juror is on two panels")
+  }
+}
+
+fn fill_log(edit clerk: Connection) {
+  expect_reply(edit clerk, "DRAW all {pool_size}", "ERR too-few {pool_size - clerk_count * 60}")
+  for room in 0..clerk_count { expect_reply(edit clerk, "CLOSE room-{room}", "OK") }
+  for number in 0..49 {
+    expect_reply(edit clerk, "DEFER {number.zero_pad(32)} 9999-12-31", "OK")
+  }
+
+  for round in 1..=9 {
+    if round > 1 { expect_reply(edit clerk, "CLOSE all-{round - 1}", "OK") }
+    _ = draw(edit clerk, "all-{round}", pool_size - 49)
+  }
+
+  expect_reply(edit clerk, "DRAW more 1", "ERR log-full")
+}
+
+fn save_log(edit clerk: Connection) {
+  expect_reply(edit clerk, "LOG", "OK 197")
+  var log = "OK 197\n"
+  for _ in 0..197 { log.add("{read_reply(edit clerk)}\n") }
+  io.save("term.log", log)
+}
+
+fn draw(edit clerk: Connection, panel: Str, size: Int) -> List<Text> {
+  clerk.send("DRAW {panel} {size}\n")
+  reply = read_reply(edit clerk)
+  members = (reply.strip_prefix("OK ") else panic("a draw got {reply}")).words().map(id => copy id)
+  if members.size != size { panic("a panel has the wrong size") }
+  members
+}
+
+fn expect_reply(edit clerk: Connection, request: Str, expected: Str) {
+  clerk.send("{request}\n")
+  reply = read_reply(edit clerk)
+  if reply != expected { panic("expected {expected}, but got {reply}") }
+}
+
+fn read_reply(edit clerk: Connection) -> Text { clerk.read_line(4 << 20).utf8_lossy() }
+
+fn as_clerk<T, E>(port: net.Port, work: fn(edit Connection) -> T fails E) -> T {
+  socket = net.connect("127.0.0.1", port)
+  var clerk = listener.wrap_outgoing(socket.id(), 60s)
+  work(edit clerk)
+}
+
+fn start_server(program: Str, port: net.Port) -> exec.Child {
+  words = "serve --listen 127.0.0.1:{port} --data data --seed spring --zone UTC"
+  command = exec.any_program(program, words.words().map(word => copy word))
   :started(server) = exec.start(command, exec.Start { output: :pipe, error: :inherit })
     else panic("the server didn't start")
   if Exec.stream(server, :output)?.next() is none { panic("the server didn't start") }
+  server
+}
 
-  clerk = net.connect("127.0.0.1", port)
-  clerk.add("SUMMON A\n".bytes)
-  if clerk.next() != "OK\n".bytes { panic("the summons was refused") }
-
-  if exec.stop(server, :term, 10s) is not :exited(0) { panic("the server didn't stop cleanly") }
+fn stop_server(server: exec.Child) {
+  if exec.stop(server, :term, 30s) is not :exited(0) { panic("the server didn't stop cleanly") }
 }
