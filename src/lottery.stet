@@ -8,6 +8,10 @@ import ./names { JurorId, Seed }
 pub fn pick(seed: Seed, draw_number: Int, candidates: [JurorId], size: Size) -> List<JurorId> {
   require size <= candidates.size
 
+  claim result.size == size
+  claim every id in result { candidates.has(id) }
+  claim if candidates.all_distinct(id => id) { result.all_distinct(id => id) }
+
   var ranked = candidates.sorted_by(id => ticket(seed, draw_number, id))
   ranked.truncate(size)
   ranked

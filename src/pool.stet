@@ -31,6 +31,53 @@ pub type Pool {
   pub readonly jurors: Map<JurorId, Juror> = Map(),
   pub readonly panels: Map<PanelName, Panel> = Map(),
 }
+  // Nobody is left waiting on a panel that has closed.
+  claim every _, juror in @jurors {
+    if juror.place is :on_panel(name) { @panels.get(name) is some(panel) and panel.is_open }
+  }
+  claim every method { @seed == old @seed }
+
+  // Nobody is forgotten, service is final, and the way to another panel is through the pool.
+  claim every method {
+    every id, was in old @jurors {
+      @jurors.get(id) is some(now) and may_move(was.place, now.place)
+    }
+  }
+
+  // A panel stays as it was drawn.
+  claim every method {
+    every name, was in old @panels { @panels.get(name) is some(now) and now.drawn == was.drawn }
+  }
+
+spec fn may_move(from: Place, to: Place) -> Bool {
+  match from {
+    :in_pool => to is not :served
+    :on_panel(name) => if to is :on_panel(other) { other == name }
+    :served => to is :served
+  }
+}
+
+// Who may be drawn, in the words of SPEC.md.
+spec fn may_be_drawn(juror: Juror, today: Date) -> Bool {
+  is_deferred = juror.deferred_to is some(date) and today < date
+  juror.place is not :on_panel(_) and juror.place is not :served and not is_deferred
+}
+
+// The jurors in `ids` are now at `place`, and nothing else about any juror has changed.
+spec fn only_moved(
+  before: Map<JurorId, Juror>,
+  after: Map<JurorId, Juror>,
+  ids: [JurorId],
+  place: Place,
+) -> Bool {
+  every id: JurorId {
+    if ids.has(id) {
+      before.get(id) is some(was) and after.get(id) == Juror { ..was, place }
+    } else {
+      after.get(id) == before.get(id)
+    }
+  }
+}
 
 pub Pool is Bytes
 
@@ -46,6 +93,13 @@ pub fn Pool.panel(self, name: PanelName) -> Panel {
 
 // The jurors that a draw would choose among.
 pub fn Pool.available(self, today: Date) -> List<JurorId> {
+  claim result.size == @jurors.values().count(juror => may_be_drawn(juror, today))
+  claim every id in result {
+    @jurors.get(id) is some(juror) and may_be_drawn(juror, today)
+  }
+
+  claim result.all_distinct(id => id)
+
   @jurors.keys().filter(id => @jurors[id].is_available(today))
 }
 
@@ -59,6 +113,15 @@ fn Pool.is_on_panel(self, id: JurorId, name: PanelName) -> Bool {
 }
 
 pub fn Pool.summon(edit self, ids: [JurorId]) {
+  claim succeeds
+    == (ids.all(id => not (old @jurors).has(id)) and old @jurors.size + ids.size <= max_jurors)
+  claim if fails { identical(self, old self) }
+  claim if succeeds {
+    every id in ids { @jurors.get(id) == Juror {} }
+  }
+
+  claim every id, was in old @jurors { @jurors.get(id) == was }
+
   for id in ids {
     if @jurors.has(id) { fail Refusal.already_summoned(id) }
   }
@@ -69,6 +132,30 @@ pub fn Pool.summon(edit self, ids: [JurorId]) {
 
 // Opens a panel, and returns its members in the order that they were drawn.
 pub fn Pool.draw(edit self, name: PanelName, size: PanelSize, today: Date) -> List<JurorId> {
+  spec available = (old @jurors).values().count(juror => may_be_drawn(juror, today))
+
+  // A draw gives exactly the number asked for, or says how many there are and changes nothing.
+  claim if (old @panels).has(name) {
+    fails Refusal.panel_exists(_)
+  } else if available < size {
+    fails Refusal.too_few(count) and count == available
+  } else {
+    succeeds and result.size == size
+  }
+
+  claim if fails { identical(self, old self) }
+
+  // Nobody is drawn twice, from another panel, after serving, or before their deferral date.
+  claim if succeeds { result.all_distinct(id => id) }
+  claim if succeeds {
+    every id in result {
+      (old @jurors).get(id) is some(juror) and may_be_drawn(juror, today)
+    }
+  }
+
+  claim if succeeds { only_moved(old @jurors, @jurors, result, :on_panel(name)) }
+  claim if succeeds { @panels.get(name) == Panel { drawn: result } }
+
   if @panels.has(name) { fail Refusal.panel_exists(name) }
   candidates = @available(today)
   if candidates.size < size { fail Refusal.too_few(candidates.size) }
@@ -81,6 +168,13 @@ pub fn Pool.draw(edit self, name: PanelName, size: PanelSize, today: Date) -> Li
 
 // Sends jurors back from a panel to the pool.
 pub fn Pool.excuse(edit self, name: PanelName, ids: [JurorId]) {
+  claim succeeds == (old self).has_on_open_panel(name, ids)
+  claim if succeeds {
+    only_moved(old @jurors, @jurors, ids, :in_pool)
+  } else {
+    identical(self, old self)
+  }
+
   @check_members(name, ids)
   for id in ids { @jurors[id].place = :in_pool }
 }
@@ -88,6 +182,18 @@ pub fn Pool.excuse(edit self, name: PanelName, ids: [JurorId]) {
 // Keeps a juror out of draws before `date`, and takes them off their panel if they're on one. It
 // replaces any earlier deferral, so that a wrong date can be put right.
 pub fn Pool.defer(edit self, id: JurorId, date: Date, today: Date) {
+  claim succeeds
+    == ((old @jurors).get(id) is some(was) and was.place is not :served and today <= date)
+  claim if fails { identical(self, old self) }
+  claim every other: JurorId {
+    other == id or @jurors.get(other) == (old @jurors).get(other)
+  }
+
+  // The juror can be drawn from that date, and not before.
+  claim if succeeds {
+    every day: Date { may_be_drawn(@jurors[id], day) == (date <= day) }
+  }
+
   if @juror(id).place is :served { fail Refusal.already_served(id) }
   if date < today { fail Refusal.date_past }
   @jurors[id] = Juror { place: :in_pool, deferred_to: date }
@@ -95,15 +201,40 @@ pub fn Pool.defer(edit self, id: JurorId, date: Date, today: Date) {
 
 // Records that these members of a panel were chosen to serve, which finishes their term.
 pub fn Pool.serve(edit self, name: PanelName, ids: [JurorId]) {
+  claim succeeds == (old self).has_on_open_panel(name, ids)
+  claim if succeeds {
+    only_moved(old @jurors, @jurors, ids, :served)
+  } else {
+    identical(self, old self)
+  }
+
   @check_members(name, ids)
   for id in ids { @jurors[id].place = :served }
 }
 
 // Ends a panel. Those who are still on it weren't chosen, and go back to the pool.
 pub fn Pool.close(edit self, name: PanelName) {
+  claim succeeds == ((old @panels).get(name) is some(panel) and panel.is_open)
+  claim if fails { identical(self, old self) }
+  claim if succeeds {
+    every id, was in old @jurors {
+      @jurors.get(id)
+        == if was.place == :on_panel(name) { Juror { ..was, place: :in_pool } } else { was }
+    }
+  }
+
   @check_open(name)
-  for id in @members(name) { @jurors[id].place = :in_pool }
+  for _, edit juror in @jurors {
+    if juror.place == :on_panel(name) { juror.place = :in_pool }
+  }
+
   @panels[name].is_open = false
+}
+
+spec fn Pool.has_on_open_panel(self, name: PanelName, ids: [JurorId]) -> Bool {
+  @panels.get(name) is some(panel) and panel.is_open and every id in ids {
+    @jurors.get(id) is some(juror) and juror.place == :on_panel(name)
+  }
 }
 
 fn Pool.check_open(self, name: PanelName) {
