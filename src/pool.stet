@@ -58,7 +58,7 @@ spec fn may_move(from: Place, to: Place) -> Bool {
 }
 
 // Who may be drawn, in the words of SPEC.md.
-spec fn may_be_drawn(juror: Juror, today: Date) -> Bool {
+pub spec fn may_be_drawn(juror: Juror, today: Date) -> Bool {
   is_deferred = juror.deferred_to is some(date) and today < date
   juror.place is not :on_panel(_) and juror.place is not :served and not is_deferred
 }

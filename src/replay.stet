@@ -2,7 +2,7 @@
 import ./log_lines
 import ./names { JurorId, Seed }
 import ./refusal { Refusal }
-import ./term { Entry, Term }
+import ./term { Command, Entry, Term }
 
 // Why a log doesn't stand up. Entries are numbered from 1.
 pub type Discrepancy =
@@ -41,4 +41,18 @@ pub fn replay(seed: Seed, log: Str) -> Term {
 fn replay_entry(edit term: Term, number: Int, entry: Entry) {
   drawn = term.execute(entry.command) catch refusal { fail Discrepancy.refused(number, refusal) }
   if drawn != entry.drawn { fail Discrepancy.other_panel(number, drawn) }
+}
+
+// Nothing calls this. It's here to prove that a replay keeps in step with the server: if the two
+// agree before a command, then the entry that it logs is accepted, and they agree afterward.
+pub fn stays_in_step(term: Term, command: Command) -> ProofOnly<Bool> {
+  claim succeeds and result
+
+  var live = copy term, replayed = copy term
+  _ = live.execute(command) catch _ {}
+  if live.log.size > replayed.log.size {
+    replay_entry(edit replayed, live.log.size, live.log[replayed.log.size])
+  }
+
+  proof_only(identical(replayed, live))
 }

@@ -39,6 +39,10 @@ fn Entry.weight(self) -> Int {
 
 // The state machine's own log is dropped at each snapshot, so the term keeps one for a challenge.
 pub type Term { pub readonly pool: Pool, pub readonly log: List<Entry> = [], log_weight: Int = 0 }
+  // An entry is never changed or removed.
+  claim every method {
+    @log.size >= old @log.size and @log[..old @log.size] == old @log
+  }
 
 pub Term is Bytes
 
@@ -46,6 +50,20 @@ pub fn Term.new(seed: Seed) -> Term { Term { pool: Pool(seed) } }
 
 // Carries out a command and logs it. Returns the jurors that it drew.
 pub fn Term.execute(edit self, command: Command) -> List<JurorId> {
+  claim if fails { identical(self, old self) }
+  claim if succeeds { @log == old @log + [Entry { command, drawn: result }] }
+
+  // Whatever the command, it only draws jurors who may be drawn on its date.
+  claim if succeeds {
+    every id in result {
+      (old @pool).jurors.get(id) is some(juror) and pool.may_be_drawn(juror, command.today)
+    }
+  }
+
+  claim if succeeds and command.request is :draw(_, size) {
+    result.size == size and result.all_distinct(id => id)
+  }
+
   if @log_weight >= max_log_weight { fail Refusal.log_full }
 
   var drawn = List<JurorId>()
