@@ -1,4 +1,8 @@
 // A jury office's server. README.md describes its protocol.
+
+// A panic in the rules would end the server, so their guards are proved.
+must only panic explicitly
+
 import cli
 import io
 import net
