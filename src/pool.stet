@@ -98,6 +98,10 @@ pub fn Pool.available(self, today: Date) -> List<JurorId> {
     @jurors.get(id) is some(juror) and may_be_drawn(juror, today)
   }
 
+  claim every id, juror in @jurors {
+    if may_be_drawn(juror, today) { result.has(id) }
+  }
+
   claim result.all_distinct(id => id)
 
   @jurors.keys().filter(id => @jurors[id].is_available(today))
@@ -155,6 +159,7 @@ pub fn Pool.draw(edit self, name: PanelName, size: PanelSize, today: Date) -> Li
 
   claim if succeeds { only_moved(old @jurors, @jurors, result, :on_panel(name)) }
   claim if succeeds { @panels.get(name) == Panel { drawn: result } }
+  claim if succeeds { (old self).has_lowest_tickets(result, today) }
 
   if @panels.has(name) { fail Refusal.panel_exists(name) }
   candidates = @available(today)
@@ -164,6 +169,17 @@ pub fn Pool.draw(edit self, name: PanelName, size: PanelSize, today: Date) -> Li
   for id in drawn { @jurors[id].place = :on_panel(name) }
   @panels[name] = Panel { drawn }
   drawn
+}
+
+// In the term's next draw, these jurors' tickets are in order, and nobody else who may be drawn has
+// a lower one.
+pub spec fn Pool.has_lowest_tickets(self, drawn: [JurorId], today: Date) -> Bool {
+  draw_number = @panels.size + 1
+  lottery.is_lowest_first(@seed, draw_number, drawn) and every id, juror in @jurors {
+    if may_be_drawn(juror, today) {
+      drawn.has(id) or lottery.is_outranked(@seed, draw_number, id, drawn)
+    }
+  }
 }
 
 // Sends jurors back from a panel to the pool.
