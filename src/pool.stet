@@ -44,9 +44,23 @@ pub type Pool {
     }
   }
 
-  // A panel stays as it was drawn.
+  // A panel stays as it was drawn, and once it's closed it stays closed.
   claim every method {
-    every name, was in old @panels { @panels.get(name) is some(now) and now.drawn == was.drawn }
+    every name, was in old @panels {
+      @panels.get(name) is some(now) and now.drawn == was.drawn and (was.is_open or not now.is_open)
+    }
+  }
+
+  // The number of panels decides the next draw, so only a draw may add one.
+  claim every method except [draw] { @panels.keys() == (old @panels).keys() }
+  claim every method except [draw, close] { identical(@panels, old @panels) }
+  claim every method except [summon] { @jurors.keys() == (old @jurors).keys() }
+
+  // No other request ends a deferral early.
+  claim every method except [defer] {
+    every id, was in old @jurors {
+      @jurors.get(id) is some(now) and now.deferred_to == was.deferred_to
+    }
   }
 
 spec fn may_move(from: Place, to: Place) -> Bool {
@@ -79,9 +93,39 @@ spec fn only_moved(
   }
 }
 
+// The jurors in `ids` are now in the pool with no deferral, and nobody else is new or has changed.
+spec fn only_added(
+  before: Map<JurorId, Juror>,
+  after: Map<JurorId, Juror>,
+  ids: [JurorId],
+) -> Bool {
+  every id: JurorId {
+    if ids.has(id) {
+      after.get(id) == Juror { place: :in_pool, deferred_to: none }
+    } else {
+      after.get(id) == before.get(id)
+    }
+  }
+}
+
+// The panel with this name is now `panel`, and no other is new or has changed.
+spec fn only_set(
+  before: Map<PanelName, Panel>,
+  after: Map<PanelName, Panel>,
+  name: PanelName,
+  panel: Panel,
+) -> Bool {
+  after.get(name) == panel
+    and every other: PanelName { other == name or after.get(other) == before.get(other) }
+}
+
 pub Pool is Bytes
 
-pub fn Pool.new(seed: Seed) -> Pool { Pool { seed } }
+pub fn Pool.new(seed: Seed) -> Pool {
+  claim result.seed == seed and result.jurors.is_empty() and result.panels.is_empty()
+
+  Pool { seed }
+}
 
 pub fn Pool.juror(self, id: JurorId) -> Juror {
   @jurors.get(id) else fail Refusal.no_such_juror(id)
@@ -120,10 +164,7 @@ pub fn Pool.summon(edit self, ids: [JurorId]) {
   claim succeeds
     == (ids.all(id => not (old @jurors).has(id)) and old @jurors.size + ids.size <= max_jurors)
   claim if fails { identical(self, old self) }
-  claim if succeeds {
-    every id in ids { @jurors.get(id) == Juror {} }
-  }
-
+  claim if succeeds { only_added(old @jurors, @jurors, ids) }
   claim every id, was in old @jurors { @jurors.get(id) == was }
 
   for id in ids {
@@ -158,7 +199,11 @@ pub fn Pool.draw(edit self, name: PanelName, size: PanelSize, today: Date) -> Li
   }
 
   claim if succeeds { only_moved(old @jurors, @jurors, result, :on_panel(name)) }
-  claim if succeeds { @panels.get(name) == Panel { drawn: result } }
+  claim if succeeds {
+    only_set(old @panels, @panels, name, Panel { drawn: result, is_open: true })
+  }
+
+  claim if succeeds { @panels.keys() == (old @panels).keys() + [name] }
   claim if succeeds { (old self).has_lowest_tickets(result, today) }
 
   if @panels.has(name) { fail Refusal.panel_exists(name) }
@@ -237,6 +282,10 @@ pub fn Pool.close(edit self, name: PanelName) {
       @jurors.get(id)
         == if was.place == :on_panel(name) { Juror { ..was, place: :in_pool } } else { was }
     }
+  }
+
+  claim if succeeds {
+    only_set(old @panels, @panels, name, Panel { ..(old @panels)[name], is_open: false })
   }
 
   @check_open(name)
