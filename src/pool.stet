@@ -63,6 +63,20 @@ pub type Pool {
     }
   }
 
+  claim every method {
+    if (old self).panels_match_places() { @panels_match_places() }
+  }
+
+// Whoever is on a panel was drawn for it, and no panel lists anyone twice. A new pool has this, and
+// each method keeps it. It isn't a plain claim on Pool, because those are tested whenever a pool is
+// loaded, and for the largest panel that took most of a minute.
+pub spec fn Pool.panels_match_places(self) -> Bool {
+  (every _, panel in @panels { panel.drawn.all_distinct(id => id) })
+    and every id, juror in @jurors {
+      if juror.place is :on_panel(name) { @panels.get(name) is some(panel) and panel.drawn.has(id) }
+    }
+}
+
 spec fn may_move(from: Place, to: Place) -> Bool {
   match from {
     :in_pool => to is not :served
@@ -123,6 +137,7 @@ pub Pool is Bytes
 
 pub fn Pool.new(seed: Seed) -> Pool {
   claim result.seed == seed and result.jurors.is_empty() and result.panels.is_empty()
+  claim result.panels_match_places()
 
   Pool { seed }
 }
@@ -153,8 +168,31 @@ pub fn Pool.available(self, today: Date) -> List<JurorId> {
 
 // The jurors who are still on a panel, in the order that they were drawn.
 pub fn Pool.members(self, name: PanelName) -> List<JurorId> {
+  claim if @panels.get(name) is some(panel) {
+    succeeds and result == panel.drawn.filter(id => @place_of(id) == :on_panel(name))
+  } else {
+    fails Refusal.no_such_panel(missing) and missing == name
+  }
+
+  // It shows each juror who is on the panel, once, and nobody else.
+  claim if succeeds and @panels_match_places() {
+    result.all_distinct(id => id)
+      and every id: JurorId { result.has(id) == (@place_of(id) == :on_panel(name)) }
+  }
+
+  claim if succeeds and not @panels[name].is_open { result.is_empty() }
+
   @panel(name).drawn.filter(id => @is_on_panel(id, name))
 }
+
+// No clerk is shown a juror whom another panel's clerk is shown too.
+pub proof fn nobody_is_on_two_panels(pool: Pool, first: PanelName, second: PanelName) {
+  require first != second, pool.panels.has(first), pool.panels.has(second)
+
+  claim every id in pool.members(first) { not pool.members(second).has(id) }
+}
+
+pub spec fn Pool.place_of(self, id: JurorId) -> Place? { @jurors.get(id)?.place }
 
 fn Pool.is_on_panel(self, id: JurorId, name: PanelName) -> Bool {
   @jurors.get(id) is some(juror) and juror.place == :on_panel(name)
