@@ -92,7 +92,7 @@ pub spec fn may_be_drawn(juror: Juror, today: Date) -> Bool {
 }
 
 // The jurors in `ids` are now at `place`, and nothing else about any juror has changed.
-spec fn only_moved(
+pub spec fn only_moved(
   before: Map<JurorId, Juror>,
   after: Map<JurorId, Juror>,
   ids: [JurorId],
@@ -108,7 +108,7 @@ spec fn only_moved(
 }
 
 // The jurors in `ids` are now in the pool with no deferral, and nobody else is new or has changed.
-spec fn only_added(
+pub spec fn only_added(
   before: Map<JurorId, Juror>,
   after: Map<JurorId, Juror>,
   ids: [JurorId],
@@ -123,7 +123,7 @@ spec fn only_added(
 }
 
 // The panel with this name is now `panel`, and no other is new or has changed.
-spec fn only_set(
+pub spec fn only_set(
   before: Map<PanelName, Panel>,
   after: Map<PanelName, Panel>,
   name: PanelName,
@@ -334,7 +334,7 @@ pub fn Pool.close(edit self, name: PanelName) {
   @panels[name].is_open = false
 }
 
-spec fn Pool.has_on_open_panel(self, name: PanelName, ids: [JurorId]) -> Bool {
+pub spec fn Pool.has_on_open_panel(self, name: PanelName, ids: [JurorId]) -> Bool {
   @panels.get(name) is some(panel) and panel.is_open and every id in ids {
     @jurors.get(id) is some(juror) and juror.place == :on_panel(name)
   }

@@ -3,6 +3,7 @@ import bytes { Bytes }
 import time { Date }
 import ./names { JurorId, PanelName, Seed }
 import ./pool { PanelSize, Pool }
+import ./promises
 import ./refusal { Refusal }
 
 // The log is kept in memory, and takes no more entries once its weight reaches this.
@@ -39,6 +40,8 @@ fn Entry.weight(self) -> Int {
 
 // The state machine's own log is dropped at each snapshot, so the term keeps one for a challenge.
 pub type Term { pub readonly pool: Pool, pub readonly log: List<Entry> = [], log_weight: Int = 0 }
+  claim @log_weight == promises.weight_of(@log)
+
   // An entry is never changed or removed.
   claim every method {
     @log.size >= old @log.size and @log[..old @log.size] == old @log
@@ -46,10 +49,25 @@ pub type Term { pub readonly pool: Pool, pub readonly log: List<Entry> = [], log
 
 pub Term is Bytes
 
-pub fn Term.new(seed: Seed) -> Term { Term { pool: Pool(seed) } }
+pub fn Term.new(seed: Seed) -> Term {
+  claim result.pool.seed == seed and result.log.is_empty()
+  claim result.pool.jurors.is_empty() and result.pool.panels.is_empty()
+
+  Term { pool: Pool(seed) }
+}
 
 // Carries out a command and logs it. Returns the jurors that it drew.
 pub fn Term.execute(edit self, command: Command) -> List<JurorId> {
+  // A valid command is carried out, and any other is refused for a reason that's true.
+  claim if promises.is_full(old @log) {
+    fails Refusal.log_full
+  } else if promises.is_valid(old @pool, command) {
+    succeeds and promises.is_outcome(old @pool, command, result, @pool)
+  } else {
+    fails Refusal(reason) and promises.is_true_reason(old @pool, command, reason)
+  }
+
+  claim if (old @pool).panels_match_places() { @pool.panels_match_places() }
   claim if fails { identical(self, old self) }
   claim if succeeds { @log == old @log + [Entry { command, drawn: result }] }
 

@@ -1,0 +1,105 @@
+// What SPEC.md and README.md promise of each request. The claims of `Term.execute` hold the server
+// to these. They share no code with the rules that they judge, and have the limits written out.
+import time { Date }
+import ./names { JurorId }
+import ./pool { Juror, Panel, Pool, may_be_drawn, only_added, only_moved, only_set }
+import ./refusal { Refusal }
+import ./term { Command, Entry }
+
+// The log's entries and the jurors that they list have reached a million in all.
+pub spec fn is_full(log: [Entry]) -> Bool { weight_of(log) >= 1_000_000 }
+
+pub spec fn weight_of(log: [Entry]) -> Int { log.sum(entry => 1 + listed_count(entry)) }
+
+spec fn listed_count(entry: Entry) -> Int {
+  match entry.command.request {
+    :summon(ids) | :excuse(_, ids) | :serve(_, ids) => ids.size
+    :draw(_, _) => entry.drawn.size
+    :defer(_, _) | :close(_) => 0
+  }
+}
+
+pub spec fn available_count(before: Pool, today: Date) -> Int {
+  before.jurors.values().count(juror => may_be_drawn(juror, today))
+}
+
+// Whether the command has to be carried out, if the log has room.
+pub spec fn is_valid(before: Pool, command: Command) -> Bool {
+  match command.request {
+    :summon(ids) => before.jurors.size + ids.size <= 100_000
+      and every id in ids { not before.jurors.has(id) }
+    :draw(name, size) =>
+      not before.panels.has(name) and size <= available_count(before, command.today)
+    :excuse(name, ids) | :serve(name, ids) => before.has_on_open_panel(name, ids)
+    :defer(id, date) =>
+      before.place_of(id) is some(place) and place is not :served and command.today <= date
+    :close(name) => before.panels.get(name) is some(panel) and panel.is_open
+  }
+}
+
+// Whether the reason that a clerk is given is true of this command and this pool.
+pub spec fn is_true_reason(before: Pool, command: Command, refusal: Refusal) -> Bool {
+  request = command.request
+  match refusal {
+    :already_summoned(id) => request is :summon(ids) and ids.has(id) and before.jurors.has(id)
+    :pool_full => request is :summon(ids) and before.jurors.size + ids.size > 100_000
+    :panel_exists(name) => request is :draw(asked, _) and asked == name and before.panels.has(name)
+    :too_few(count) => request is :draw(name, size)
+      and not before.panels.has(name)
+      and count == available_count(before, command.today)
+      and count < size
+    :no_such_panel(name) => request is :excuse(asked, _) | :serve(asked, _) | :close(asked)
+      and asked == name
+      and not before.panels.has(name)
+    :panel_closed(name) => request is :excuse(asked, _) | :serve(asked, _) | :close(asked)
+      and asked == name
+      and before.panels.get(name) is some(panel)
+      and not panel.is_open
+    :not_on_panel(id) => request is :excuse(name, ids) | :serve(name, ids)
+      and ids.has(id)
+      and before.place_of(id) != :on_panel(name)
+    :no_such_juror(id) => request is :defer(asked, _) and asked == id and not before.jurors.has(id)
+    :already_served(id) =>
+      request is :defer(asked, _) and asked == id and before.place_of(id) == :served
+    :date_past => request is :defer(_, date) and date < command.today
+    :log_full => false
+  }
+}
+
+// All that a command does, once it's carried out.
+pub spec fn is_outcome(before: Pool, command: Command, drawn: [JurorId], after: Pool) -> Bool {
+  only_jurors_change = drawn.is_empty() and identical(after.panels, before.panels)
+  after.seed == before.seed and match command.request {
+    :summon(ids) => only_jurors_change and only_added(before.jurors, after.jurors, ids)
+    :draw(name, size) => drawn.size == size
+      and before.has_lowest_tickets(drawn, command.today)
+      and only_moved(before.jurors, after.jurors, drawn, :on_panel(name))
+      and after.panels.get(name) is some(panel)
+      and panel.is_open
+      and panel.drawn == drawn
+      and only_set(before.panels, after.panels, name, panel)
+      and after.panels.keys() == before.panels.keys() + [name]
+    :excuse(_, ids) => only_jurors_change and only_moved(before.jurors, after.jurors, ids, :in_pool)
+    :serve(_, ids) => only_jurors_change and only_moved(before.jurors, after.jurors, ids, :served)
+    :defer(deferred, date) => only_jurors_change and every id: JurorId {
+      after.jurors.get(id)
+        == if id == deferred {
+          Juror { place: :in_pool, deferred_to: date }
+        } else {
+          before.jurors.get(id)
+        }
+    }
+    :close(name) => drawn.is_empty()
+      and before.panels.get(name) is some(panel)
+      and only_set(before.panels, after.panels, name, Panel { ..panel, is_open: false })
+      and after.panels.keys() == before.panels.keys()
+      and every id: JurorId {
+        after.jurors.get(id)
+          == if before.jurors.get(id) is some(was) and was.place == :on_panel(name) {
+            Juror { ..was, place: :in_pool }
+          } else {
+            before.jurors.get(id)
+          }
+      }
+  }
+}
