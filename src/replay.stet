@@ -1,6 +1,7 @@
 // Answers a challenge, by running a log's requests again from the seed.
 import ./log_lines
 import ./names { JurorId, Seed }
+import ./promises
 import ./refusal { Refusal }
 import ./term { Command, Entry, Term }
 
@@ -24,6 +25,18 @@ pub fn Discrepancy.explanation(self) -> Text {
 // Takes the server's whole reply to LOG. Returns the term that it describes, if the seed gives
 // every panel that it records.
 pub fn replay(seed: Seed, log: Str) -> Term {
+  // A log is only accepted if a server with this seed would have logged just those entries.
+  claim if succeeds {
+    spells(log, result.log) and identical(term_with(seed, result.log), some(result))
+  }
+
+  // Every such log is accepted, and gives that server's term.
+  claim every entries: List<Entry> {
+    if spells(log, entries) and term_with(seed, entries) is some(server) {
+      succeeds and identical(result, server)
+    }
+  }
+
   lines = log.lines()
   if lines.first() != "OK {lines.size - 1}" or not log.ends_with("\n") {
     fail Discrepancy.incomplete
@@ -31,16 +44,99 @@ pub fn replay(seed: Seed, log: Str) -> Term {
 
   var term = Term(seed)
   for number in 1..lines.size {
+    invariant term.log.size == number - 1
+    invariant every at, done in term.log { log_lines.parse(at + 1, lines[at + 1]) == done }
+    invariant identical(term_with(seed, term.log), some(term))
+
     entry = log_lines.parse(number, lines[number]) else fail Discrepancy.unreadable(number)
+    prove every entries: List<Entry> {
+      if spells(log, entries) and term_with(seed, entries) is not none {
+        after_entry(term, entry) is not none
+      }
+    } by {
+      prove entries[..number - 1] == term.log
+      prove entries[number - 1] == entry
+      each_entry_was_logged(seed, entries, number - 1)
+    }
+
     replay_entry(edit term, number, entry)
+  }
+
+  prove every entries: List<Entry> {
+    if spells(log, entries) { entries == term.log }
   }
 
   term
 }
 
 fn replay_entry(edit term: Term, number: Int, entry: Entry) {
+  claim if after_entry(old term, entry) is some(next) {
+    succeeds and identical(term, next)
+  } else {
+    fails
+  }
+
+  // An entry is rejected unless its request was valid, and its panel is the one that was promised.
+  claim if succeeds {
+    promises.is_valid((old term).pool, entry.command)
+      and promises.is_outcome((old term).pool, entry.command, entry.drawn, term.pool)
+      and term.log == (old term).log + [entry]
+  }
+
   drawn = term.execute(entry.command) catch refusal { fail Discrepancy.refused(number, refusal) }
   if drawn != entry.drawn { fail Discrepancy.other_panel(number, drawn) }
+}
+
+// The text is a whole reply to LOG, and its lines read as these entries.
+spec fn spells(log: Str, entries: [Entry]) -> Bool {
+  lines = log.lines()
+  lines.size == entries.size + 1
+    and lines[0].bytes == "OK ".bytes + signed_decimal(entries.size)
+    and log.ends_with("\n")
+    and every at, entry in entries { log_lines.parse(at + 1, lines[at + 1]) == entry }
+}
+
+// The term that a server with this seed holds once it has logged these entries, or none if it never
+// would have.
+spec fn term_with(seed: Seed, entries: [Entry]) -> Term? {
+  last = entries.last() else return new_term(seed)
+  after_entry(try term_with(seed, entries[..entries.size - 1]), last)
+}
+
+// Only claims call these two. They're ordinary code, since they run the server's own rules.
+fn new_term(seed: Seed) -> Term? { Term(seed) }
+
+fn after_entry(term: Term, entry: Entry) -> Term? {
+  var server = copy term
+  drawn = server.execute(entry.command) catch _ { return none }
+  if drawn == entry.drawn { server } else { none }
+}
+
+proof fn each_entry_was_logged(seed: Seed, entries: [Entry], at: Int) {
+  require term_with(seed, entries) is not none, 0 <= at < entries.size
+  decreases entries.size
+  claim term_with(seed, entries[..at]) is some(before)
+    and after_entry(before, entries[at]) is not none
+
+  if at < entries.size - 1 { each_entry_was_logged(seed, entries[..entries.size - 1], at) }
+}
+
+// Nothing calls this. It's here to prove what holds of a term after any commands at all, including
+// some that are refused: its log gives it again from the seed, and its panels match its places.
+pub fn whole_term_replays(seed: Seed, commands: [Command]) -> ProofOnly<Bool> {
+  claim result
+
+  var server = Term(seed)
+  for command in commands {
+    invariant identical(term_with(seed, server.log), some(server))
+    invariant server.pool.panels_match_places()
+
+    _ = server.execute(command) catch _ {}
+  }
+
+  proof_only(
+    identical(term_with(seed, server.log), some(server)) and server.pool.panels_match_places(),
+  )
 }
 
 // Nothing calls this. It's here to prove that a replay keeps in step with the server: if the two
