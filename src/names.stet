@@ -11,9 +11,44 @@ pub type Seed = Text where is_seed(it), "must be 1 to 256 ASCII characters, with
 
 // Writes jurors for the end of a line, with a space before each.
 pub fn listed(ids: [JurorId]) -> Text {
+  claim result.bytes == spaced(as_words(ids))
+
+  // A reader who splits it at the spaces gets the same jurors, in the same order.
+  claim result.bytes.word_list() == as_words(ids) by { spaced_splits_back(as_words(ids)) }
+
   var text = ""
-  for id in ids { text.add(" {id}") }
+  for at, id in ids {
+    invariant text.bytes == spaced(as_words(ids[..at]))
+
+    text.add(" {id}")
+  }
+
   text
+}
+
+pub spec fn as_words(ids: [JurorId]) -> [[u8]] { ids.map(id => id.bytes) }
+
+pub spec fn spaced(words: [[u8]]) -> [u8] { words.flat_map(word => [' '] + word) }
+
+// A log line is cut at its `=`, so no word has one.
+pub spec fn is_word(word: [u8]) -> Bool {
+  word.size > 0 and every c in word { '!' <= c <= '~' and c != '=' }
+}
+
+pub proof fn spaced_splits_back(words: [[u8]]) {
+  require every word in words { is_word(word) }
+  decreases words.size
+  claim spaced(words).word_list() == words
+
+  if words.first() is some(first) {
+    rest = spaced(words[1..])
+    text = spaced(words)
+    prove text == [' '] + first + rest
+    prove rest.size == 0 or rest[0] == ' '
+    prove text.word_start(0) == 1
+    prove text.word_end(2) == 1 + first.size
+    spaced_splits_back(words[1..])
+  }
 }
 
 fn is_juror_id(text: Str) -> Bool {

@@ -31,6 +31,12 @@ pub fn Malformed.words(self) -> Text {
 }
 
 pub fn parse(line: Str, today: Date) -> Message {
+  // A line is read as a request just when it asks for that request.
+  claim if succeeds and result is :request(request) { asks_for(line.bytes.word_list(), request) }
+  claim every request: Request {
+    if asks_for(line.bytes.word_list(), request) { succeeds and result == :request(request) }
+  }
+
   words = line.words().list()
   match words {
     ["SUMMON", _, ..] => :request(:summon(parse_jurors(words[1..])))
@@ -48,6 +54,30 @@ pub fn parse(line: Str, today: Date) -> Message {
     [word, ..] if is_command(word) => fail Malformed.wrong_arguments
     else => fail Malformed.unknown_command
   }
+}
+
+// README.md's table of the requests that change the pool.
+pub spec fn asks_for(words: [[u8]], request: Request) -> Bool {
+  match request {
+    :summon(ids) => words.size > 1 and words[0] == "SUMMON" and lists(words[1..], ids)
+    :draw(panel, size) => words.size == 3
+      and words[0] == "DRAW"
+      and words[1] == panel
+      and words[2].parse_digits(10) == size
+    :excuse(panel, ids) =>
+      words.size > 2 and words[0] == "EXCUSE" and words[1] == panel and lists(words[2..], ids)
+    :defer(id, date) => words.size == 3
+      and words[0] == "DEFER"
+      and words[1] == id
+      and time.parsed_date(words[2]) == date
+    :serve(panel, ids) =>
+      words.size > 2 and words[0] == "SERVE" and words[1] == panel and lists(words[2..], ids)
+    :close(panel) => words.size == 2 and words[0] == "CLOSE" and words[1] == panel
+  }
+}
+
+pub spec fn lists(words: [[u8]], ids: [JurorId]) -> Bool {
+  words == names.as_words(ids) and ids.all_distinct(id => id)
 }
 
 fn is_command(word: Str) -> Bool {
@@ -68,8 +98,16 @@ fn parse_juror(word: Str) -> JurorId { JurorId.of(word) else fail Malformed.bad_
 
 // A juror who is listed twice is probably a slip for someone else, so that's refused.
 pub fn parse_jurors(words: [Str]) -> List<JurorId> {
+  spec given = words.map(word => word.bytes)
+  claim if succeeds { lists(given, result) }
+  claim every listed: List<JurorId> {
+    if lists(given, listed) { succeeds and result == listed }
+  }
+
   var ids = Set<JurorId>()
-  for word in words {
+  for at, word in words {
+    invariant ids.size == at and every i in 0..at { ids.keys()[i] == words[i] }
+
     id = parse_juror(word)
     if not ids.add(id) { fail Malformed.repeated_juror(id) }
   }
