@@ -2,17 +2,24 @@
 // goes on to give the panel:
 //
 //     2 2027-03-01 DRAW lee 3 = G C B
+part proofs/log_lines
+
 import time { Date }
-import ./names
+import ./names { as_words }
 import ./protocol
+import ./spacing { is_word, spaced }
 import ./term { Command, Entry, Request }
 
 pub fn format(number: Int, entry: Entry) -> Text {
+  claim result.bytes == line_of(number, entry)
+
   line = "{number} {entry.command.today} {format_request(entry.command.request)}"
   if entry.drawn.is_empty() { line } else { "{line} ={names.listed(entry.drawn)}" }
 }
 
 fn format_request(request: Request) -> Text {
+  claim result.bytes == request_text_of(request)
+
   match request {
     :summon(jurors) => "SUMMON{names.listed(jurors)}"
     :draw(panel, size) => "DRAW {panel} {size}"
@@ -25,6 +32,15 @@ fn format_request(request: Request) -> Text {
 
 // Returns none unless the line is an entry with this number.
 pub fn parse(number: Int, line: Str) -> Entry? {
+  claim if result is some(entry) { says(line.bytes, number, entry) }
+
+  // An entry reads back as it was written.
+  claim every entry: Entry {
+    if is_writable(entry) and line.bytes == line_of(number, entry) { result == entry }
+  } by {
+    line_splits_back(number, entry)
+  }
+
   (date, rest) = (try line.strip_prefix("{number} ")).cut(' ')
   today = try Date.parse(date)
   (request_text, panel_text) = (try rest).cut('=')
@@ -32,4 +48,58 @@ pub fn parse(number: Int, line: Str) -> Entry? {
   :request(request) = message else return none
   drawn = protocol.parse_jurors((panel_text else "").words().list()) catch _ { return none }
   Entry { command: Command { today, request }, drawn }
+}
+
+// The line has the entry's number, date, request and panel, however its words are spaced.
+spec fn says(line: [u8], number: Int, entry: Entry) -> Bool {
+  start = start_of(number, entry)
+  if not line.starts_with(start) { return false }
+  (request, panel) = line[start.size..].cut('=')
+  protocol.asks_for(request.word_list(), entry.command.request)
+    and (panel else []).word_list() == as_words(entry.drawn)
+}
+
+spec fn start_of(number: Int, entry: Entry) -> [u8] {
+  signed_decimal(number) + [' '] + time.date_text(entry.command.today) + [' ']
+}
+
+pub spec fn line_of(number: Int, entry: Entry) -> [u8] { start_of(number, entry) + body_of(entry) }
+
+spec fn body_of(entry: Entry) -> [u8] {
+  request = request_text_of(entry.command.request)
+  if entry.drawn.is_empty() {
+    request
+  } else {
+    request + [' ', '='] + spaced(as_words(entry.drawn))
+  }
+}
+
+spec fn request_text_of(request: Request) -> [u8] {
+  verb_of(request) + spaced(arguments_of(request))
+}
+
+spec fn verb_of(request: Request) -> [u8] {
+  match request {
+    :summon(_) => "SUMMON"
+    :draw(_, _) => "DRAW"
+    :excuse(_, _) => "EXCUSE"
+    :defer(_, _) => "DEFER"
+    :serve(_, _) => "SERVE"
+    :close(_) => "CLOSE"
+  }
+}
+
+spec fn arguments_of(request: Request) -> [[u8]] {
+  match request {
+    :summon(ids) => as_words(ids)
+    :draw(panel, size) => [panel.bytes, signed_decimal(size)]
+    :excuse(panel, ids) | :serve(panel, ids) => [panel.bytes] + as_words(ids)
+    :defer(id, date) => [id.bytes, time.date_text(date)]
+    :close(panel) => [panel.bytes]
+  }
+}
+
+// The protocol refuses any other request, and a draw takes nobody twice.
+pub spec fn is_writable(entry: Entry) -> Bool {
+  protocol.is_well_formed(entry.command.request) and entry.drawn.all_distinct(id => id)
 }

@@ -33,6 +33,7 @@ pub fn Malformed.words(self) -> Text {
 pub fn parse(line: Str, today: Date) -> Message {
   // A line is read as a request just when it asks for that request.
   claim if succeeds and result is :request(request) { asks_for(line.bytes.word_list(), request) }
+  claim if succeeds and result is :request(request) { is_well_formed(request) }
   claim every request: Request {
     if asks_for(line.bytes.word_list(), request) { succeeds and result == :request(request) }
   }
@@ -73,6 +74,13 @@ pub spec fn asks_for(words: [[u8]], request: Request) -> Bool {
     :serve(panel, ids) =>
       words.size > 2 and words[0] == "SERVE" and words[1] == panel and lists(words[2..], ids)
     :close(panel) => words.size == 2 and words[0] == "CLOSE" and words[1] == panel
+  }
+}
+
+// Any list of jurors in it names someone, and nobody twice.
+pub spec fn is_well_formed(request: Request) -> Bool {
+  if request is :summon(ids) | :excuse(_, ids) | :serve(_, ids) {
+    ids.size > 0 and ids.all_distinct(id => id)
   }
 }
 
