@@ -63,6 +63,21 @@ spec fn start_of(number: Int, entry: Entry) -> [u8] {
   signed_decimal(number) + [' '] + time.date_text(entry.command.today) + [' ']
 }
 
+// The whole reply to LOG.
+pub spec fn text_of(log: [Entry]) -> [u8] {
+  "OK ".bytes + signed_decimal(log.size) + ['\n'] + lines_of(log, 0, log.size)
+}
+
+pub spec fn lines_of(log: [Entry], from: Int, to: Int) -> [u8] {
+  decreases to - from
+
+  if from < to and log.get(from) is some(entry) {
+    line_of(from + 1, entry) + ['\n'] + lines_of(log, from + 1, to)
+  } else {
+    []
+  }
+}
+
 pub spec fn line_of(number: Int, entry: Entry) -> [u8] { start_of(number, entry) + body_of(entry) }
 
 spec fn body_of(entry: Entry) -> [u8] {

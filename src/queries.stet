@@ -1,8 +1,10 @@
 // The requests that only read.
 import time { Date }
 import ./log_lines
-import ./names { JurorId, PanelName }
+import ./names { JurorId, PanelName, as_words }
 import ./pool { Juror, Panel }
+import ./promises
+import ./spacing { spaced }
 import ./term { Entry, Term }
 
 // The log is sent in parts of about this many bytes, so that other clerks don't wait for all of it.
@@ -21,7 +23,52 @@ pub type Query =
 pub data Reply { text: Text, rest: Query? = none }
 
 pub fn answer(term: Term, query: Query) -> Reply {
+  claim if query is :available(today) {
+    result.text.bytes
+      == "OK ".bytes + signed_decimal(promises.available_count(term.pool, today)) + "\n"
+  }
+
+  claim if query is :members(name) and term.pool.members(name) returns members {
+    result.text.bytes == "OK".bytes + spaced(as_words(members)) + "\n"
+  }
+
+  claim if query is :panel(name) and term.pool.panels.get(name) is some(panel) {
+    result.text.bytes
+      == (if panel.is_open { "OK open".bytes } else { "OK closed".bytes })
+        + spaced(as_words(panel.drawn))
+        + "\n"
+  }
+
+  claim if query is :juror(id, today) and term.pool.jurors.get(id) is some(juror) {
+    result.text.bytes == "OK ".bytes + standing_of(juror, today) + "\n"
+  }
+
+  // The parts of a reply to LOG add up to the whole log.
+  claim if query is :log | :log_entries(_, _) {
+    result.text.bytes + unsent(term.log, result.rest) == unsent(term.log, query)
+  } else {
+    result.rest is none
+  }
+
   look_up(term, query) catch refusal { Reply { text: "ERR {refusal.words()}\n" } }
+}
+
+spec fn standing_of(juror: Juror, today: Date) -> [u8] {
+  if pool.may_be_drawn(juror, today) { return "available" }
+  match juror.place {
+    :in_pool => "deferred ".bytes + time.date_text(juror.deferred_to else today)
+    :on_panel(name) => "on-panel ".bytes + name.bytes
+    :served => "served"
+  }
+}
+
+// What the clerk has yet to be sent of the log, if `next` is the query for its next part.
+spec fn unsent(log: [Entry], next: Query?) -> [u8] {
+  match next {
+    some(:log) => log_lines.text_of(log)
+    some(:log_entries(from, to)) => log_lines.lines_of(log, from, to)
+    else => []
+  }
 }
 
 fn look_up(term: Term, query: Query) -> Reply {
@@ -59,8 +106,12 @@ fn log_query(from: Size, to: Size) -> Query? {
 
 // Entries are only ever added, so the parts fit together whatever happens between them.
 fn log_part(log: [Entry], from: Size, to: Size) -> Reply {
+  claim result.text.bytes + unsent(log, result.rest) == log_lines.lines_of(log, from, to)
+
   var text = "", at = from
   while at < to and text.size < log_part_size {
+    invariant text.bytes + log_lines.lines_of(log, at, to) == log_lines.lines_of(log, from, to)
+
     entry = log.get(at) else panic("the log never shrinks")
     at += 1
     text.add("{log_lines.format(at, entry)}\n")
