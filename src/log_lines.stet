@@ -13,6 +13,11 @@ import ./term { Command, Entry, Request }
 pub fn format(number: Int, entry: Entry) -> Text {
   claim result.bytes == line_of(number, entry)
 
+  // An entry reads back as it was written, since `parse` returns what a line says.
+  claim if is_writable(entry) { says(result.bytes, number, entry) } by {
+    line_splits_back(number, entry)
+  }
+
   line = "{number} {entry.command.today} {format_request(entry.command.request)}"
   if entry.drawn.is_empty() { line } else { "{line} ={names.listed(entry.drawn)}" }
 }
@@ -33,12 +38,10 @@ fn format_request(request: Request) -> Text {
 // Returns none unless the line is an entry with this number.
 pub fn parse(number: Int, line: Str) -> Entry? {
   claim if result is some(entry) { says(line.bytes, number, entry) }
-
-  // An entry reads back as it was written.
   claim every entry: Entry {
-    if is_writable(entry) and line.bytes == line_of(number, entry) { result == entry }
+    if says(line.bytes, number, entry) { result == entry }
   } by {
-    line_splits_back(number, entry)
+    time.date_text_round_trip(entry.command.today, [])
   }
 
   (date, rest) = (try line.strip_prefix("{number} ")).cut(' ')
@@ -51,12 +54,12 @@ pub fn parse(number: Int, line: Str) -> Entry? {
 }
 
 // The line has the entry's number, date, request and panel, however its words are spaced.
-spec fn says(line: [u8], number: Int, entry: Entry) -> Bool {
+pub spec fn says(line: [u8], number: Int, entry: Entry) -> Bool {
   start = start_of(number, entry)
   if not line.starts_with(start) { return false }
   (request, panel) = line[start.size..].cut('=')
   protocol.asks_for(request.word_list(), entry.command.request)
-    and (panel else []).word_list() == as_words(entry.drawn)
+    and protocol.lists((panel else []).word_list(), entry.drawn)
 }
 
 spec fn start_of(number: Int, entry: Entry) -> [u8] {

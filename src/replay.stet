@@ -2,6 +2,7 @@
 import ./log_lines
 import ./names { JurorId, Seed }
 import ./promises
+import ./protocol
 import ./refusal { Refusal }
 import ./term { Command, Entry, Term }
 
@@ -45,7 +46,11 @@ pub fn replay(seed: Seed, log: Str) -> Term {
   var term = Term(seed)
   for number in 1..lines.size {
     invariant term.log.size == number - 1
-    invariant every at, done in term.log { log_lines.parse(at + 1, lines[at + 1]) == done }
+    invariant every at, done in term.log { log_lines.says(lines[at + 1].bytes, at + 1, done) }
+    invariant every entries: List<Entry> {
+      if spells(log, entries) { entries[..number - 1] == term.log }
+    }
+
     invariant identical(term_with(seed, term.log), some(term))
 
     entry = log_lines.parse(number, lines[number]) else fail Discrepancy.unreadable(number)
@@ -54,7 +59,6 @@ pub fn replay(seed: Seed, log: Str) -> Term {
         after_entry(term, entry) is not none
       }
     } by {
-      prove entries[..number - 1] == term.log
       prove entries[number - 1] == entry
       each_entry_was_logged(seed, entries, number - 1)
     }
@@ -87,13 +91,13 @@ fn replay_entry(edit term: Term, number: Int, entry: Entry) {
   if drawn != entry.drawn { fail Discrepancy.other_panel(number, drawn) }
 }
 
-// The text is a whole reply to LOG, and its lines read as these entries.
+// The text is a whole reply to LOG, and its lines say these entries.
 spec fn spells(log: Str, entries: [Entry]) -> Bool {
   lines = log.lines()
   lines.size == entries.size + 1
     and lines[0].bytes == "OK ".bytes + signed_decimal(entries.size)
     and log.ends_with("\n")
-    and every at, entry in entries { log_lines.parse(at + 1, lines[at + 1]) == entry }
+    and every at, entry in entries { log_lines.says(lines[at + 1].bytes, at + 1, entry) }
 }
 
 // The term that a server with this seed holds once it has logged these entries, or none if it never
@@ -121,22 +125,25 @@ proof fn each_entry_was_logged(seed: Seed, entries: [Entry], at: Int) {
   if at < entries.size - 1 { each_entry_was_logged(seed, entries[..entries.size - 1], at) }
 }
 
-// Nothing calls this. It's here to prove what holds of a term after any commands at all, including
-// some that are refused: its log gives it again from the seed, and its panels match its places.
-pub fn whole_term_replays(seed: Seed, commands: [Command]) -> ProofOnly<Bool> {
+// Nothing calls this. It's here to prove a challenge from end to end: whatever requests the
+// protocol lets through, the server's reply to LOG is accepted, and gives the server's own term.
+pub fn sent_log_replays(seed: Seed, commands: [Command], sent: Str) -> ProofOnly<Bool> {
+  proved require every command in commands { protocol.is_well_formed(command.request) }
   claim result
 
   var server = Term(seed)
   for command in commands {
     invariant identical(term_with(seed, server.log), some(server))
-    invariant server.pool.panels_match_places()
+    invariant every entry in server.log { log_lines.is_writable(entry) }
 
     _ = server.execute(command) catch _ {}
   }
 
-  proof_only(
-    identical(term_with(seed, server.log), some(server)) and server.pool.panels_match_places(),
-  )
+  spec is_reply = sent.bytes == log_lines.text_of(server.log)
+  prove if is_reply { spells(sent, server.log) } by { log_lines.text_splits_back(server.log) }
+
+  replayed = replay(seed, sent) catch _ { return proof_only(not is_reply) }
+  proof_only(if is_reply { identical(replayed, server) })
 }
 
 // Nothing calls this. It's here to prove that a replay keeps in step with the server: if the two

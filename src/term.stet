@@ -47,11 +47,16 @@ pub type Term { pub readonly pool: Pool, pub readonly log: List<Entry> = [], log
     @log.size >= old @log.size and @log[..old @log.size] == old @log
   }
 
+  claim every method {
+    if (old @pool).panels_match_places() { @pool.panels_match_places() }
+  }
+
 pub Term is Bytes
 
 pub fn Term.new(seed: Seed) -> Term {
   claim result.pool.seed == seed and result.log.is_empty()
   claim result.pool.jurors.is_empty() and result.pool.panels.is_empty()
+  claim result.pool.panels_match_places()
 
   Term { pool: Pool(seed) }
 }
@@ -67,7 +72,6 @@ pub fn Term.execute(edit self, command: Command) -> List<JurorId> {
     fails Refusal(reason) and promises.is_true_reason(old @pool, command, reason)
   }
 
-  claim if (old @pool).panels_match_places() { @pool.panels_match_places() }
   claim if fails { identical(self, old self) }
   claim if succeeds { @log == old @log + [Entry { command, drawn: result }] }
 

@@ -16,15 +16,11 @@ proof fn request_reads_back(request: Request) {
 proof fn line_splits_back(number: Int, entry: Entry) {
   require is_writable(entry)
 
-  spec date = time.date_text(entry.command.today)
-  spec parts = body_of(entry).cut('=')
-  claim not date.has(' ') and time.parsed_date(date) == entry.command.today
-  claim protocol.asks_for(parts.0.word_list(), entry.command.request)
-  claim protocol.lists((parts.1 else []).word_list(), entry.drawn)
+  claim says(line_of(number, entry), number, entry)
 
   request = entry.command.request
   text = request_text_of(request)
-  time.date_text_round_trip(entry.command.today, [])
+  prove line_of(number, entry)[start_of(number, entry).size..] == body_of(entry)
   words_are_plain(request)
   request_reads_back(request)
   spacing.spaced_is_plain(arguments_of(request))
@@ -34,4 +30,54 @@ proof fn line_splits_back(number: Int, entry: Entry) {
   spacing.spaced_splits_back(as_words(entry.drawn), [])
   cut_join(text + [' '], '=', spaced(as_words(entry.drawn)))
   cut_join(text, '=', [])
+}
+
+// A reply to LOG splits into its count and one line for each entry.
+pub proof fn text_splits_back(log: [Entry]) {
+  require every entry in log { is_writable(entry) }
+
+  spec lines = text_of(log).line_list()
+  claim lines.size == log.size + 1 and lines[0] == "OK ".bytes + signed_decimal(log.size)
+  claim every at, entry in log { says(lines[at + 1], at + 1, entry) }
+  claim text_of(log).ends_with("\n")
+
+  first_line_splits_off("OK ".bytes + signed_decimal(log.size), lines_of(log, 0, log.size))
+  lines_split_back(log, 0)
+  prove every at, entry in log { says(lines[at + 1], at + 1, entry) } by {
+    prove lines[at + 1] == line_of(at + 1, entry)
+    line_splits_back(at + 1, entry)
+  }
+}
+
+proof fn lines_split_back(log: [Entry], from: Int) {
+  require 0 <= from <= log.size
+  decreases log.size - from
+
+  spec text = lines_of(log, from, log.size)
+  claim text.line_list().size == log.size - from
+  claim every at in from..log.size { text.line_list()[at - from] == line_of(at + 1, log[at]) }
+  claim text.size == 0 or text[text.size - 1] == '\n'
+
+  if from < log.size {
+    line_is_printable(from + 1, log[from])
+    first_line_splits_off(line_of(from + 1, log[from]), lines_of(log, from + 1, log.size))
+    lines_split_back(log, from + 1)
+  }
+}
+
+proof fn line_is_printable(number: Int, entry: Entry) {
+  claim every c in line_of(number, entry) { c >= ' ' }
+
+  words_are_plain(entry.command.request)
+  spacing.spaced_is_plain(arguments_of(entry.command.request))
+  spacing.spaced_is_plain(as_words(entry.drawn))
+  prove every c in start_of(number, entry) { c >= ' ' }
+  prove every c in body_of(entry) { c >= ' ' }
+}
+
+proof fn first_line_splits_off(line: [u8], rest: [u8]) {
+  require every c in line { c >= ' ' }
+  claim (line + ['\n'] + rest).line_list() == [line] + rest.line_list()
+
+  prove (line + ['\n'] + rest).find_or_end('\n') == line.size
 }
