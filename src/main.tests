@@ -2,8 +2,8 @@
 import tasks
 import time
 import server/scenarios {
-  checkpoint, move_clock, power_loss, run_command, send_sigterm, set_disk_fault, start, wait,
-  write_bytes, write_file,
+  checkpoint, close, kill, move_clock, power_loss, run_command, send_sigterm, set_disk_fault, start,
+  start_build, wait, write_bytes, write_file,
 }
 
 with scenarios
@@ -293,5 +293,128 @@ test "whatever fails, a confirmed draw is kept, a retry draws no second panel, a
     power_loss()
     start([])
     expect replay_log("spring").stdout == "lee G C B\ncho E A\nMATCH: 2 panels from 3 requests\n"
+  })
+}
+
+// The log's entries, without their numbers and dates.
+fn logged_requests() -> List<Text> {
+  send("auditor", "LOG").lines()[1..].map(line => line.words().list()[2..].join(" "))
+}
+
+test "whatever fails while clerks act at once, the log has just what they were told was done" {
+  with_server(() => {
+    summon_eight()
+    expect send("clerk", "DRAW lee 3") == "OK G C B"
+    requests: List<Text> = [
+      "DRAW cho 4", "DRAW day 2", "EXCUSE lee B", "SERVE lee B", "DEFER E 9999-12-31", "CLOSE lee",
+    ]
+    replies = simulate(() => tasks.map_index(requests.size, i => send("clerk-{i}", requests[i])))
+
+    wait(1m)
+    power_loss()
+    start([])
+    logged = logged_requests()
+    for i, request in requests {
+      entries = logged.filter(entry => entry.starts_with(request))
+      if replies[i].strip_prefix("OK") is some(drawn) {
+        expect entries == [if drawn.is_empty() { request } else { "{request} ={drawn}" }]
+      } else if replies[i] is "ERR unconfirmed" | "" {
+        expect entries.size <= 1
+      } else {
+        expect entries.is_empty()
+      }
+    }
+
+    seated = ["lee", "cho", "day"].flat_map(name => {
+      (send("auditor", "MEMBERS {name}").strip_prefix("OK") else "").words().map(id => copy id)
+    })
+
+    expect Set.of(seated).size == seated.size
+    expect replay_log("spring").exit_code == 0
+  })
+}
+
+// A shutdown saves a snapshot, which takes the place of the requests that were saved one by one.
+test "whatever fails during a shutdown, the term goes on where it left off" {
+  with_server(() => {
+    summon_eight()
+    for request in ["DRAW lee 3", "SERVE lee G", "EXCUSE lee B", "DEFER E 9999-12-31"] {
+      expect send("clerk", request).starts_with("OK")
+    }
+
+    log = send("clerk", "LOG")
+    simulate(() => {
+      send_sigterm()
+      start([])
+    })
+
+    wait(1m)
+    expect send("after", "LOG") == log
+    expect send("after", "MEMBERS lee") == "OK C"
+    expect send("after", "DRAW cho 6") == "ERR too-few 5"
+    expect send("after", "DRAW cho 5") == "OK B A H D F"
+  })
+}
+
+// E has the second draw's lowest ticket, and would be on it if it were run again with a later date.
+test "a restart on a later day brings back the same panels" {
+  with_server(() => {
+    set_clock("2027-03-01T09:00:00-06:00")
+    summon_eight()
+    expect send("clerk", "DRAW lee 3") == "OK G C B"
+    expect send("clerk", "DEFER E 2027-03-02") == "OK"
+    expect send("clerk", "DRAW cho 2") == "OK A H"
+
+    is_upgrade = each(false, true)
+    if is_upgrade { send_sigterm() } else { kill() }
+    set_clock("2027-03-09T09:00:00-06:00")
+    start_build(if is_upgrade { 1 } else { 0 }, [])
+    expect send("after", "PANEL cho") == "OK open A H"
+    expect send("after", "JUROR E") == "OK available"
+    expect replay_log("spring").stdout == "lee G C B\ncho A H\nMATCH: 2 panels from 4 requests\n"
+  })
+}
+
+test "a request that isn't saved ends the connection, and the lines after it aren't run" {
+  with_server(() => {
+    summon_eight()
+    (fault, expected) =
+      each((scenarios.DiskFault.full, "ERR down\n"), (:error, "ERR unconfirmed\n"))
+    set_disk_fault(fault)
+    reply = write_bytes("clerk", "DRAW lee 3\nSERVE lee G\n", 1m)
+    expect reply.bytes() == expected.bytes
+    expect reply.is_closed()
+
+    set_disk_fault(:ok)
+    wait(1m)
+    start([])
+    expect not logged_requests().has("SERVE lee G")
+  })
+}
+
+// The clerk may have been sending DRAW lee 12.
+test "a line that's cut off by a lost connection isn't run" {
+  with_server(() => {
+    summon_eight()
+    expect write_bytes("clerk", "DRAW lee 1", 1s).bytes().is_empty()
+    close("clerk")
+    wait(1s)
+    expect send("other", "PANEL lee") == "ERR no-such-panel lee"
+  })
+}
+
+test "a replay that fails says why" {
+  (log, reason) = each(
+    (
+      "OK 2\n1 2027-03-01 SUMMON A\n",
+      "the log must be OK and a count, followed by that many whole lines",
+    ),
+    ("OK 1\n1 2027-03-01 DRAW lee 2 = A A\n", "entry 1 is missing or can't be read"),
+    ("OK 1\n1 2027-03-01 DRAW lee 1 = A\n", "entry 1 would have been refused: too-few 0"),
+  )
+  scenarios.run(main, autostart: false, () => {
+    write_file("term.log", log)
+    outcome = run_command("replay --seed spring term.log")
+    expect outcome.exit_code == 1 and outcome.stdout == "MISMATCH: {reason}\n"
   })
 }
