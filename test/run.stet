@@ -4,6 +4,7 @@ import exec
 import io
 import net
 import settings
+import sha256
 import tasks
 import server/listener { Connection }
 
@@ -16,7 +17,7 @@ fn main() {
 
   first_server = start_server(program, port)
   as_clerk(port, clerk => fill_pool(edit clerk))
-  draw_at_once(port)
+  panels = draw_at_once(port)
   _ = exec.stop(first_server, :kill, 10s)
 
   second_server = start_server(program, port)
@@ -24,11 +25,17 @@ fn main() {
   stop_server(second_server)
 
   third_server = start_server(program, port)
+  as_clerk(port, clerk => check_last_panel(edit clerk))
   as_clerk(port, clerk => save_log(edit clerk))
   stop_server(third_server)
 
   report = exec.output(exec.any_program(program, ["replay", "--seed", "spring", "term.log"]))
   if report.lines().last() != "MATCH: 49 panels from 197 requests" { panic("the replay is wrong") }
+  for room, panel in panels {
+    if not report.lines().has("room-{room} {panel.join(" ")}") {
+      panic("the replay has another panel")
+    }
+  }
 }
 
 // IDs are as long as they can be, and each line is nearly so.
@@ -40,7 +47,7 @@ fn fill_pool(edit clerk: Connection) {
   expect_reply(edit clerk, "SUMMON EXTRA", "ERR pool-full")
 }
 
-fn draw_at_once(port: net.Port) {
+fn draw_at_once(port: net.Port) -> List<List<Text>> {
   panels = tasks.map_index(clerk_count, room => {
     as_clerk(port, clerk => draw(edit clerk, "room-{room}", 60))
   })
@@ -48,6 +55,8 @@ fn draw_at_once(port: net.Port) {
   if Set.of(panels.flat_map(panel => panel)).size != clerk_count * 60 {
     panic("a juror is on two panels")
   }
+
+  panels
 }
 
 fn fill_log(edit clerk: Connection) {
@@ -63,6 +72,14 @@ fn fill_log(edit clerk: Connection) {
   }
 
   expect_reply(edit clerk, "DRAW more 1", "ERR log-full")
+}
+
+// The term's 49th panel has everyone who wasn't deferred, in the order of README.md's tickets.
+fn check_last_panel(edit clerk: Connection) {
+  undeferred = List.filled_by(pool_size - 49, number => (number + 49).zero_pad(32))
+  ranked = undeferred.sorted_by(id => sha256.sha256("spring 49 {id}")).join(" ")
+  expect_reply(edit clerk, "PANEL all-9", "OK open {ranked}")
+  expect_reply(edit clerk, "MEMBERS all-9", "OK {ranked}")
 }
 
 fn save_log(edit clerk: Connection) {
@@ -83,7 +100,9 @@ fn draw(edit clerk: Connection, panel: Str, size: Int) -> List<Text> {
 fn expect_reply(edit clerk: Connection, request: Str, expected: Str) {
   clerk.send("{request}\n")
   reply = read_reply(edit clerk)
-  if reply != expected { panic("expected {expected}, but got {reply}") }
+  if reply != expected {
+    panic("expected {expected.first_bytes(200)}, but got {reply.first_bytes(200)}")
+  }
 }
 
 fn read_reply(edit clerk: Connection) -> Text { clerk.read_line(4 << 20).utf8_lossy() }
