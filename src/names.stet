@@ -18,12 +18,7 @@ pub fn listed(ids: [JurorId]) -> Text {
   claim result.bytes.word_list() == as_words(ids) by { spaced_splits_back(as_words(ids), []) }
 
   var text = ""
-  for at, id in ids {
-    invariant text.bytes == spaced(as_words(ids[..at]))
-
-    text.add(" {id}")
-  }
-
+  for id in ids { text.add(" {id}") }
   text
 }
 

@@ -46,7 +46,6 @@ pub fn replay(seed: Seed, log: Str) -> Term {
   var term = Term(seed)
   for number in 1..lines.size {
     invariant term.log.size == number - 1
-    invariant every at, done in term.log { log_lines.says(lines[at + 1].bytes, at + 1, done) }
     invariant every entries: List<Entry> {
       if spells(log, entries) { entries[..number - 1] == term.log }
     }
@@ -64,10 +63,6 @@ pub fn replay(seed: Seed, log: Str) -> Term {
     }
 
     replay_entry(edit term, number, entry)
-  }
-
-  prove every entries: List<Entry> {
-    if spells(log, entries) { entries == term.log }
   }
 
   term

@@ -29,12 +29,7 @@ pub proof fn first_and_spaced_split_back(first: [u8], words: [[u8]], end: [u8]) 
   require end == "" or end == " "
   claim (first + spaced(words) + end).word_list() == [first] + words
 
-  rest = spaced(words) + end
-  text = first + rest
   starts_with_space(words)
-  prove rest.size == 0 or rest[0] == ' '
-  prove text.word_start(0) == 0
-  prove text.word_end(1) == first.size
   spaced_splits_back(words, end)
 }
 
@@ -45,6 +40,4 @@ pub proof fn spaced_is_plain(words: [[u8]]) {
 
 proof fn starts_with_space(words: [[u8]]) {
   claim spaced(words).size == 0 or spaced(words)[0] == ' '
-
-  if words.size > 0 { prove spaced(words) == [' '] + words[0] + spaced(words[1..]) }
 }

@@ -9,7 +9,6 @@ proof fn request_reads_back(request: Request) {
   require protocol.is_well_formed(request)
   claim protocol.asks_for([verb_of(request)] + arguments_of(request), request)
 
-  if request is :draw(_, size) { decimal_back(size) }
   if request is :defer(_, date) { time.date_text_round_trip(date, []) }
 }
 
@@ -44,7 +43,6 @@ pub proof fn text_splits_back(log: [Entry]) {
   first_line_splits_off("OK ".bytes + signed_decimal(log.size), lines_of(log, 0, log.size))
   lines_split_back(log, 0)
   prove every at, entry in log { says(lines[at + 1], at + 1, entry) } by {
-    prove lines[at + 1] == line_of(at + 1, entry)
     line_splits_back(at + 1, entry)
   }
 }
@@ -69,15 +67,9 @@ proof fn line_is_printable(number: Int, entry: Entry) {
   claim every c in line_of(number, entry) { c >= ' ' }
 
   words_are_plain(entry.command.request)
-  spacing.spaced_is_plain(arguments_of(entry.command.request))
-  spacing.spaced_is_plain(as_words(entry.drawn))
-  prove every c in start_of(number, entry) { c >= ' ' }
-  prove every c in body_of(entry) { c >= ' ' }
 }
 
 proof fn first_line_splits_off(line: [u8], rest: [u8]) {
   require every c in line { c >= ' ' }
   claim (line + ['\n'] + rest).line_list() == [line] + rest.line_list()
-
-  prove (line + ['\n'] + rest).find_or_end('\n') == line.size
 }
