@@ -25,7 +25,7 @@ fn main() {
   stop_server(second_server)
 
   third_server = start_server(program, port)
-  as_clerk(port, clerk => check_last_panel(edit clerk))
+  check_last_panel(port)
   as_clerk(port, clerk => save_log(edit clerk))
   stop_server(third_server)
 
@@ -75,11 +75,13 @@ fn fill_log(edit clerk: Connection) {
 }
 
 // The term's 49th panel has everyone who wasn't deferred, in the order of README.md's tickets.
-fn check_last_panel(edit clerk: Connection) {
+fn check_last_panel(port: net.Port) {
   undeferred = List.filled_by(pool_size - 49, number => (number + 49).zero_pad(32))
   ranked = undeferred.sorted_by(id => sha256.sha256("spring 49 {id}")).join(" ")
-  expect_reply(edit clerk, "PANEL all-9", "OK open {ranked}")
-  expect_reply(edit clerk, "MEMBERS all-9", "OK {ranked}")
+  as_clerk(port, clerk => {
+    expect_reply(edit clerk, "PANEL all-9", "OK open {ranked}")
+    expect_reply(edit clerk, "MEMBERS all-9", "OK {ranked}")
+  })
 }
 
 fn save_log(edit clerk: Connection) {
