@@ -107,6 +107,7 @@ fn log_query(from: Size, to: Size) -> Query? {
 // Entries are only ever added, so the parts fit together whatever happens between them.
 fn log_part(log: [Entry], from: Size, to: Size) -> Reply {
   claim result.text.bytes + unsent(log, result.rest) == log_lines.lines_of(log, from, to)
+  claim if result.rest is some(:log_entries(next, end)) { from < next < end and end == to }
 
   var text = "", at = from
   while at < to and text.size < log_part_size {
