@@ -20,5 +20,6 @@
 - Jurors can be summoned at any time in the term.
 - A deferral replaces any earlier one, even with an earlier date. Its date can't be before today, and deferring to today cancels it.
 - A request's date is the court's date when its line arrived. If the clock is set back to before a deferral date, that deferral holds again.
+- A line that's cut off by a lost connection isn't run.
 - Refused requests change nothing, so they aren't in the log.
 - A replay shows that a log agrees with the seed. It doesn't show that the log is the one that the server wrote, since nothing signs it. Compare its panels with the court's own records.

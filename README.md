@@ -72,16 +72,38 @@ A panel can also be checked without this program. For the term's nth panel, each
 
 ## What's proved
 
-These are about the rules that run on a request once it has been parsed and dated.
-- A draw never takes a juror who is on an open panel, has served or is deferred to a later date, and never takes anyone twice. So a juror is never on two open panels.
-- Unless its name is taken or the log is full, a draw gives exactly the number asked for, or is refused with the number available. A refused request changes nothing.
-- In the pool, excusing, serving and deferring affect only the jurors named. Closing a panel returns everyone who is still on it, and nobody else. A deferred juror can be drawn from that date. No juror is ever lost, and service is final.
-- Every request that's carried out is added to the log with the jurors that it drew, and no entry is ever changed. If a replay agrees with the server before a request, it accepts that request's entry and agrees afterward.
+The proofs cover reading a request's line, the function that the server calls to carry it out, the function that answers queries, and the replay. They stop at the connection, the clock and the disk, and they assume that memory doesn't run out. src/promises.stet says what each request has to do.
+
+Requests
+- A line is read as a request that changes the pool just when it spells that request.
+- Until the log is full, every valid request is carried out. Any other is refused for a reason that's true, and changes nothing. `pool-full` and `log-full` come only at the limits above.
+- Unless its name is taken or the log is full, a draw gives exactly the number asked for, or is refused with the number available.
+- A draw takes the available jurors with the lowest tickets, lowest first. It never takes a juror who is on an open panel, has served or is deferred to a later date, and never takes anyone twice.
+- A summons adds only the jurors named, and excusing, serving and deferring affect only those named. A deferred juror can be drawn from that date, and only another deferral changes it. No juror is ever lost, and service is final.
+- Only a draw adds a panel, and it adds one. Closing a panel marks it closed for good, and returns everyone who is still on it, and nobody else.
+
+What a clerk is shown
+- `MEMBERS` never shows a juror on two panels, or anyone on a closed one.
+- It shows each juror who is on the panel, once, in the order drawn. That's proved of a new term and after each request, but isn't checked again when a saved term is loaded.
+- `AVAILABLE` gives the number who could be drawn. `JUROR` and `PANEL` give the true state of any juror or panel that exists.
+
+A challenge
+- Every request that's carried out is added to the log with the jurors that it drew, and no entry is ever changed. The parts of a reply to `LOG` add up to the whole log.
+- After any requests from the start of term, that reply replays with the term's seed, and gives the same panels, member for member and in the same order.
+- A replay accepts a log only if a server with that seed would have logged just those entries. So it rejects a panel that the seed doesn't give, and a request that would have been refused. That doesn't show that the log is the court's own (NOTES.md).
 
 ## What's only tested
 
-- That panels follow the tickets above, and that each juror is equally likely.
-- Parsing, passing each request to the right rule, replies, and working out the court's date.
-- Writing the log as text, reading it back, and replaying it from end to end. Random terms are also compared with a plain model.
-- Clerks who act at the same time, and that confirmed requests survive a crash, a power cut or a full disk.
+- The connection: splitting what arrives into lines, passing each to the proved code, and sending the reply.
+- Working out the court's date, on which every deferral depends.
+- Reading a query's line, the reply to `SEED`, the `OK` reply to a request, the words after `ERR`, and what `replay` prints.
+- That clerks who act at the same time get what they would in turn.
+- That a term comes back as it was after a restart or an upgrade, and that confirmed requests survive a crash, a power cut or a full disk.
+- That each juror is equally likely to be drawn.
 - The largest term, on real sockets. A draw from 100,000 jurors takes about 60 ms, and a full log about 300 MB of memory.
+
+Random terms are also compared with a plain model. `ERR busy` is neither proved nor tested.
+
+## What's checked as it runs
+
+When a saved term is loaded, the server checks that nobody is on a panel that's closed or missing, and that the count behind `log-full` agrees with the log.
