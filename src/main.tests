@@ -1,4 +1,5 @@
 // These tests run the real main on a simulated network, disk and clock.
+import net
 import tasks
 import time
 import server/scenarios {
@@ -416,5 +417,29 @@ test "a replay that fails says why" {
     write_file("term.log", log)
     outcome = run_command("replay --seed spring term.log")
     expect outcome.exit_code == 1 and outcome.stdout == "MISMATCH: {reason}\n"
+  })
+}
+
+// Sends all of the text, and only then reads all of the replies. `write_bytes` won't do for this,
+// since it stops sending after a few seconds.
+fn send_then_read(text: Str) -> Text {
+  socket = net.connect("127.0.0.1", 8090)
+  expect tasks.idle_write_timeout(5m, () => Net.write(socket, text)) is :sent
+  Net.shutdown(socket)
+
+  var replies = List<u8>()
+  while Net.read(socket, edit replies, 64 << 10) is :ok(_) {}
+  replies.utf8_lossy()
+}
+
+// The jurors who were summoned the first time get long replies, which fill the connection while the
+// office is still sending.
+test "an interrupted roll can be sent again, all of it before any reply is read" {
+  with_server(() => {
+    ids = List.filled_by(6_000, number => number.zero_pad(32))
+    roll = ids.map(id => "SUMMON {id}\n")
+    expect send_then_read(roll[..5_999].join("")) == "OK\n".repeat(5_999)
+    expect send_then_read(roll.join(""))
+      == ids[..5_999].map(id => "ERR already-summoned {id}\n").join("") + "OK\n"
   })
 }
