@@ -443,3 +443,40 @@ test "an interrupted roll can be sent again, all of it before any reply is read"
       == ids[..5_999].map(id => "ERR already-summoned {id}\n").join("") + "OK\n"
   })
 }
+
+// All the replies to these batches, from a new server with a pool of 100 and a panel of 10.
+fn replies_to(batches: [Text]) -> Text {
+  var replies = ""
+  with_server(() => {
+    ids = List.filled_by(100, number => number.zero_pad(32))
+    expect send("office", "SUMMON {ids.join(" ")}") == "OK"
+    expect send("office", "DRAW lee 10").starts_with("OK")
+    for batch in batches { replies.add(send_then_read(batch)) }
+  })
+
+  replies
+}
+
+// Each kind of reply fills the connection while lines are still being sent. They're padded so that
+// they fill it too.
+test "lines that are all sent before any reply is read get what they would one at a time" {
+  id = "0".repeat(32)
+  (rounds, round) = each(
+    (100, "DRAW room-# 90\nCLOSE room-#"),
+    (3_000, "SUMMON {id}"),
+    (3_000, "SUMMON {id} {id}"),
+    (500, "MEMBERS lee"),
+    (50, "LOG"),
+  )
+  last = each("SUMMON Z", "HELLO", "SUMMON {"Z".repeat(64 << 10)}")
+
+  var lines = List<Text>()
+  for number in 0..rounds {
+    for line in round.replace("#", "{number}").lines() {
+      lines.push("{line.pad_end(500_000 / rounds)}\n")
+    }
+  }
+
+  lines.push("{last}\n")
+  expect replies_to([lines.join("")]) == replies_to(lines)
+}

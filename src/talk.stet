@@ -25,6 +25,10 @@ pub const options: listener.Options = listener.Options {
 }
 
 pub fn handle_connection(edit connection: listener.Connection, court_zone: Zone) {
+  // Whenever it waits for the clerk, it's also reading, so the two can't wait for each other.
+  claim never uses network.io
+    except [listener.Connection.read_line, listener.Connection.send_while_reading]
+
   loop {
     connection.mark_idle()  // A shutdown doesn't wait for a connection that is between requests.
     line = connection.read_line(max_line_size).utf8_lossy()
