@@ -22,7 +22,7 @@ Any client that sends lines will do. In another terminal, with bash alone:
 
 ## The protocol
 
-A request is one line of words, and its reply is `OK …` or `ERR reason …`.
+A request is one line of words, and its reply is `OK …` or `ERR reason …`. A client may send up to 4 MB of lines before it reads their replies, which come in order.
 
 | Request | What it does | After `OK` |
 |-|-|-|

@@ -480,3 +480,34 @@ test "lines that are all sent before any reply is read get what they would one a
   lines.push("{last}\n")
   expect replies_to([lines.join("")]) == replies_to(lines)
 }
+
+test "a few lines that arrive together are all run, though the clerk doesn't wait for a reply" {
+  with_server(() => {
+    _ = Net.write(net.connect("127.0.0.1", 8090), "SUMMON A\nSUMMON B\nSUMMON C\nSUMMON D\n")
+    wait(1s)
+    expect send("other", "AVAILABLE") == "OK 4"
+  })
+}
+
+// With the faster disk the time runs out between two requests, and with the slower during one.
+test "a shutdown partway through a batch answers each request that it carried out" {
+  with_server(() => {
+    (sync_time, last_reply) = each((300ms, ""), (2_500ms, "ERR unconfirmed\n"))
+    set_disk_fault(:slow(sync_time))
+    roll = List.filled_by(100, number => "SUMMON J{number}\n").join("")
+    (replies, _) = tasks.all(
+      () => send_then_read(roll),
+      () => {
+        wait(1s)
+        send_sigterm()
+      },
+    )
+
+    confirmed = replies.count("OK\n")
+    expect confirmed > 0 and replies == "OK\n".repeat(confirmed) + last_reply
+
+    set_disk_fault(:ok)
+    start([])
+    expect logged_requests().size == replies.lines().size
+  })
+}

@@ -16,6 +16,13 @@ pub shared port Office = state_machine.Machine<Term, Command, Query, List<JurorI
 
 const max_line_size = 64 << 10
 
+// Replies are held back until there are this many bytes of them, or no whole line is waiting.
+const max_held_size = 64 << 10
+
+// A clerk may send this much before reading a reply, which is the largest pool at a juror a line.
+// The listener reads less far ahead when memory is short, so no connection has it set aside.
+const max_read_ahead = 4 << 20
+
 pub const options: listener.Options = listener.Options {
   idle_timeout: 12h,  // A clerk may stay connected through a day in court.
   request_read_timeout: 60s,
@@ -25,47 +32,80 @@ pub const options: listener.Options = listener.Options {
 }
 
 pub fn handle_connection(edit connection: listener.Connection, court_zone: Zone) {
-  // Whenever it waits for the clerk, it's also reading, so the two can't wait for each other.
-  claim never uses network.io
-    except [listener.Connection.read_line, listener.Connection.send_while_reading]
+  // Whenever it waits for the clerk, it's also reading, so the two don't wait for each other.
+  claim never uses network.io except [
+    listener.Connection.read_line,
+    listener.Connection.send_while_reading,
+  ]
 
+  var replies = ""  // those that are still to be sent
   loop {
-    connection.mark_idle()  // A shutdown doesn't wait for a connection that is between requests.
-    line = connection.read_line(max_line_size).utf8_lossy()
+    line = next_line(edit connection, edit replies)
     today = court_zone.to_local(Clock.now()).date
-    respond(edit connection, protocol.parse(line, today), today) catch e {
+    respond(edit connection, edit replies, protocol.parse(line, today), today) catch e {
       match e {
         // The client may be speaking another protocol, so its later lines mustn't run as commands.
-        Malformed(:unknown_command) => return connection.send("ERR unknown-command\n")
-        Malformed(fault) => connection.send("ERR {fault.words()}\n")
-        Refusal(refusal) => connection.send("ERR {refusal.words()}\n")
+        Malformed(:unknown_command) => {
+          replies.add("ERR unknown-command\n")
+          break
+        }
+        Malformed(fault) => replies.add("ERR {fault.words()}\n")
+        Refusal(refusal) => replies.add("ERR {refusal.words()}\n")
         listener.EndReason(reason) => fail reason
 
         // The clerk's later lines may count on this one, so they mustn't run either.
         error.Error(failure) => {
           Log.line("can't carry out a request: {failure}")
-          word = if failure.had_no_effect() { "down" } else { "unconfirmed" }
-          return connection.send("ERR {word}\n")
+          replies.add(if failure.had_no_effect() { "ERR down\n" } else { "ERR unconfirmed\n" })
+          break
         }
       }
     }
   }
+
+  send(edit connection, edit replies)
 }
 
-fn respond(edit connection: listener.Connection, message: Message, today: Date) {
+// Lines that arrive together are answered together, so they're all run even if the clerk has gone.
+fn next_line(edit connection: listener.Connection, edit replies: Text) -> Text {
+  if replies.size >= max_held_size or not connection.buffered().has('\n') {
+    send(edit connection, edit replies)
+  }
+
+  connection.mark_idle()  // A shutdown doesn't wait for a connection that is between requests.
+  connection.read_line(max_line_size).utf8_lossy() catch reason {
+    send(edit connection, edit replies)
+    connection.mark_idle()
+    fail reason
+  }
+}
+
+fn respond(
+  edit connection: listener.Connection,
+  edit replies: Text,
+  message: Message,
+  today: Date,
+) {
   match message {
     :request(request) => {
       drawn = state_machine.execute(Office, Command { today, request })
-      connection.send("OK{names.listed(drawn)}\n")
+      replies.add("OK{names.listed(drawn)}\n")
     }
     :query(first) => {
       var next: Query? = first
       while next is some(query) {
         reply = state_machine.look_up(Office, query)
-        connection.send(reply.text)
+        replies.add(reply.text)
         next = reply.rest
+        if replies.size >= max_held_size { send(edit connection, edit replies) }
       }
     }
+  }
+}
+
+fn send(edit connection: listener.Connection, edit replies: Text) {
+  if not replies.is_empty() {
+    connection.send_while_reading(replace(edit replies, ""), max_read_ahead)
   }
 }
 

@@ -17,6 +17,7 @@ fn main() {
 
   first_server = start_server(program, port)
   as_clerk(port, clerk => fill_pool(edit clerk))
+  as_clerk(port, clerk => send_largest_batch(edit clerk))
   panels = draw_at_once(port)
   _ = exec.stop(first_server, :kill, 10s)
 
@@ -45,6 +46,15 @@ fn fill_pool(edit clerk: Connection) {
   }
 
   expect_reply(edit clerk, "SUMMON EXTRA", "ERR pool-full")
+}
+
+// It sends 4 MB before it reads a reply, and the replies are more than the system will hold.
+fn send_largest_batch(edit clerk: Connection) {
+  strangers = List.filled_by(pool_size, number => (pool_size + number).zero_pad(32))
+  clerk.send(strangers.map(id => "JUROR {id}\r\n").join(""))
+  for id in strangers {
+    if read_reply(edit clerk) != "ERR no-such-juror {id}" { panic("a batch got the wrong reply") }
+  }
 }
 
 fn draw_at_once(port: net.Port) -> List<List<Text>> {
