@@ -31,6 +31,9 @@ pub fn Malformed.words(self) -> Text {
 }
 
 pub fn parse(line: Str, today: Date) -> Message {
+  claim never panics
+  claim terminates
+
   // A line is read as a request just when it asks for that request.
   claim if succeeds and result is :request(request) { asks_for(line.bytes.word_list(), request) }
   claim if succeeds and result is :request(request) { is_well_formed(request) }

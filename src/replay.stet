@@ -26,6 +26,9 @@ pub fn Discrepancy.explanation(self) -> Text {
 // Takes the server's whole reply to LOG. Returns the term that it describes, if the seed gives
 // every panel that it records.
 pub fn replay(seed: Seed, log: Str) -> Term {
+  claim never panics
+  claim terminates
+
   // A log is only accepted if a server with this seed would have logged just those entries.
   claim if succeeds {
     spells(log, result.log) and identical(term_with(seed, result.log), some(result))

@@ -63,6 +63,10 @@ pub fn Term.new(seed: Seed) -> Term {
 
 // Carries out a command and logs it. Returns the jurors that it drew.
 pub fn Term.execute(edit self, command: Command) -> List<JurorId> {
+  // The other claims only cover calls that return, and a panic or a hang here stops every clerk.
+  claim never panics
+  claim terminates
+
   // A valid command is carried out, and any other is refused for a reason that's true.
   claim if promises.is_full(old @log) {
     fails Refusal.log_full
