@@ -41,6 +41,12 @@ pub fn parse(line: Str, today: Date) -> Message {
     if asks_for(line.bytes.word_list(), request) { succeeds and result == :request(request) }
   }
 
+  // So is a query, and one that depends on the date is asked for today.
+  claim if succeeds and result is :query(query) { asks_about(line.bytes.word_list(), today, query) }
+  claim every query: Query {
+    if asks_about(line.bytes.word_list(), today, query) { succeeds and result == :query(query) }
+  }
+
   words = line.words().list()
   match words {
     ["SUMMON", _, ..] => :request(:summon(parse_jurors(words[1..])))
@@ -77,6 +83,19 @@ pub spec fn asks_for(words: [[u8]], request: Request) -> Bool {
     :serve(panel, ids) =>
       words.size > 2 and words[0] == "SERVE" and words[1] == panel and lists(words[2..], ids)
     :close(panel) => words.size == 2 and words[0] == "CLOSE" and words[1] == panel
+  }
+}
+
+// README.md's table of the requests that only read.
+spec fn asks_about(words: [[u8]], today: Date, query: Query) -> Bool {
+  match query {
+    :seed => words.size == 1 and words[0] == "SEED"
+    :available(day) => words.size == 1 and words[0] == "AVAILABLE" and day == today
+    :juror(id, day) => words.size == 2 and words[0] == "JUROR" and words[1] == id and day == today
+    :panel(name) => words.size == 2 and words[0] == "PANEL" and words[1] == name
+    :members(name) => words.size == 2 and words[0] == "MEMBERS" and words[1] == name
+    :log => words.size == 1 and words[0] == "LOG"
+    :log_entries(_, _) => false  // Only the server asks for these, so they're always in range.
   }
 }
 

@@ -23,6 +23,13 @@ pub type Query =
 pub data Reply { text: Text, rest: Query? = none }
 
 pub fn answer(term: Term, query: Query) -> Reply {
+  claim never panics except [log_part]
+  claim terminates
+
+  claim if query is :seed {
+    result.text.bytes == "OK ".bytes + term.pool.seed.bytes + "\n"
+  }
+
   claim if query is :available(today) {
     result.text.bytes
       == "OK ".bytes + signed_decimal(promises.available_count(term.pool, today)) + "\n"
@@ -41,6 +48,15 @@ pub fn answer(term: Term, query: Query) -> Reply {
 
   claim if query is :juror(id, today) and term.pool.jurors.get(id) is some(juror) {
     result.text.bytes == "OK ".bytes + standing_of(juror, today) + "\n"
+  }
+
+  // A clerk is never shown a juror or a panel that doesn't exist.
+  claim if query is :juror(id, _) and not term.pool.jurors.has(id) {
+    result.text.bytes == "ERR no-such-juror ".bytes + id.bytes + "\n"
+  }
+
+  claim if query is :panel(name) | :members(name) and not term.pool.panels.has(name) {
+    result.text.bytes == "ERR no-such-panel ".bytes + name.bytes + "\n"
   }
 
   // The parts of a reply to LOG add up to the whole log.
