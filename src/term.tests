@@ -106,3 +106,23 @@ test "a term agrees with the model, is the same after it's saved, and replays fr
     expect replay.replay("spring", whole_log(term)) == term
   })
 }
+
+// These are saved as a Pool and a Term are, but have none of their claims.
+data LoosePool { seed: Seed, jurors: Map<JurorId, pool.Juror>, panels: Map<PanelName, pool.Panel> }
+data LooseTerm { pool: LoosePool, log: List<Entry>, log_weight: Int }
+
+LooseTerm is Bytes
+
+test "a saved term isn't loaded with a juror on a closed or missing panel, or a wrong weight" {
+  (name, is_open, log_weight, is_loaded) = each(
+    ("lee", true, 0, true),
+    ("lee", false, 0, false),
+    ("cho", true, 0, false),
+    ("lee", true, 1, false),
+  )
+  var saved = LoosePool { seed: "spring", jurors: Map(), panels: Map() }
+  saved.jurors["A"] = pool.Juror { place: :on_panel(PanelName(name)) }
+  saved.panels["lee"] = pool.Panel { drawn: ["A"], is_open }
+  loaded = bytes.try_decode<Term>(bytes.encode(LooseTerm { pool: saved, log: [], log_weight }))
+  expect (loaded is not none) == is_loaded
+}
