@@ -22,7 +22,7 @@ Any client that sends lines will do. In another terminal, with bash alone:
 
 ## The protocol
 
-A request is one line of words, and its reply is `OK …` or `ERR reason …`. A client may send up to 4 MB of lines before it reads their replies, which come in order.
+A request is one line of words, and its reply is `OK …` or `ERR reason …`. A client may send up to 4 MB of lines before it reads their replies, which come in order. A refusal doesn't stop the lines after it, so wait for the `OK` to a `SERVE` before you `CLOSE` its panel.
 
 | Request | What it does | After `OK` |
 |-|-|-|
@@ -51,7 +51,7 @@ A juror's ID has up to 32 capitals, digits and hyphens. A panel's name has up to
 | `unknown-command`, `line-too-long`, `busy`, `down` | The line is blank or isn't a command, it's over 64 KB, the server has no room for the connection, or it can't save. The connection is closed |
 | `unconfirmed` | The request may or may not have been saved. The connection is closed |
 
-Apart from `unconfirmed`, an `ERR` means that nothing changed. If a `DRAW` gets `unconfirmed` or no reply, send it again with the same name. It can't draw a second panel, and if it gets `panel-exists`, `PANEL` shows the first.
+Apart from `unconfirmed`, an `ERR` means that nothing changed. A line that gets no reply may or may not have been carried out. If a `DRAW` gets `unconfirmed` or no reply, send it again with the same name. It can't draw a second panel, and if it gets `panel-exists`, `PANEL` shows the first.
 
 ## When a draw is challenged
 
@@ -75,7 +75,8 @@ A panel can also be checked without this program. For the term's nth panel, each
 The proofs cover reading a request's line, the function that the server calls to carry it out, the function that answers queries, and the replay. They stop at the connection, the clock and the disk, and they assume that memory doesn't run out. src/promises.stet says what each request has to do.
 
 Requests
-- A line is read as a request that changes the pool just when it spells that request.
+- A line is read as a request or a query just when it spells that one.
+- Reading a line, carrying out a request and replaying a log always finish, and never crash.
 - Until the log is full, every valid request is carried out. Any other is refused for a reason that's true, and changes nothing. `pool-full` and `log-full` come only at the limits above.
 - Unless its name is taken or the log is full, a draw gives exactly the number asked for, or is refused with the number available.
 - A draw takes the available jurors with the lowest tickets, lowest first. It never takes a juror who is on an open panel, has served or is deferred to a later date, and never takes anyone twice.
@@ -85,7 +86,7 @@ Requests
 What a clerk is shown
 - `MEMBERS` never shows a juror on two panels, or anyone on a closed one.
 - It shows each juror who is on the panel, once, in the order drawn. That's proved of a new term and after each request, but isn't checked again when a saved term is loaded.
-- `AVAILABLE` gives the number who could be drawn. `JUROR` and `PANEL` give the true state of any juror or panel that exists.
+- `AVAILABLE` gives the number who could be drawn. `JUROR` and `PANEL` give the true state of a juror or a panel, or say that there's no such one. `SEED` gives the term's seed.
 
 A challenge
 - Every request that's carried out is added to the log with the jurors that it drew, and no entry is ever changed. The parts of a reply to `LOG` add up to the whole log.
@@ -94,15 +95,15 @@ A challenge
 
 ## What's only tested
 
-- The connection: splitting what arrives into lines, passing each to the proved code, and sending the reply.
+- The connection: splitting what arrives into lines, passing each to the proved code, and sending the reply, or `ERR busy` when there's no room.
 - Working out the court's date, on which every deferral depends.
-- Reading a query's line, the reply to `SEED`, the `OK` reply to a request, the words after `ERR`, and what `replay` prints.
+- The `OK` reply to a request, the words after `ERR` when one is refused, and what `replay` prints.
 - That clerks who act at the same time get what they would in turn.
 - That a term comes back as it was after a restart or an upgrade, and that confirmed requests survive a crash, a power cut or a full disk.
 - That each juror is equally likely to be drawn.
-- The largest term, on real sockets. A draw from 100,000 jurors takes about 60 ms, and a full log about 300 MB of memory.
+- The largest term, on real sockets. A draw from 100,000 jurors takes about 60 ms, and as long again in a replay, so 1,500 of them replay in over a minute. A full log takes 200 to 500 MB of memory.
 
-Random terms are also compared with a plain model. `ERR busy` is neither proved nor tested.
+Random terms are also compared with a plain model.
 
 ## What's checked as it runs
 

@@ -18,7 +18,7 @@ pub type Request =
   | serve(panel: PanelName, jurors: List<JurorId>)
   | close(panel: PanelName)
 
-// A request with the court's date when it arrived. The rules never read the clock, so a command
+// A request with the court's date when it was read. The rules never read the clock, so a command
 // gives the same result whenever it's run again.
 pub data Command { today: Date, request: Request }
 
