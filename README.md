@@ -1,13 +1,13 @@
 # Jury pool
 
-A TCP server from which clerks draw jury panels. It carries out requests one at a time and logs them, so that the term's seed and its log give every panel again if a draw is challenged. NOTES.md has the open questions and the finer rules.
+A TCP server from which clerks draw jury panels. It carries out requests one at a time and logs them, so that the term's seed and its log give every panel again if a draw is challenged. NOTES.md has the finer rules.
 
 ## Running it
 
     stet build
     tmp/main serve --listen 127.0.0.1:7000 --data data --seed spring --zone America/Chicago
 
-A data folder holds one term, and keeps the seed that it began with. `--zone` is the court's time zone, which decides when a deferral date begins. There's no sign-in, so listen only where clerks can reach it. Stop it with SIGTERM before an upgrade, since a new build won't recover from an old one's crash.
+A data folder holds one term, and keeps the seed that it began with. `--zone` is the court's time zone, which decides when a deferral date begins. Stop it with SIGTERM before an upgrade, since a new build won't recover from an old one's crash.
 
 Any client that sends lines will do. In another terminal, with bash alone:
 
@@ -70,6 +70,16 @@ A panel can also be checked without this program. For the term's nth panel, each
     C
     B
 
+## Limits
+
+- There's no sign-in, so keep the port on the court's own network. Anyone who can reach it acts as a clerk, and the log doesn't say who sent a request.
+- The seed is announced, so anyone who knows the pool can predict the draws. Fix the jurors' IDs before you announce the seed, since it's easy to find an ID that will be drawn first. A clerk could also steer a draw by first drawing, summoning or deferring, which the log would show.
+- The log isn't signed, so compare it with the office's own records. A replay shows that a log agrees with the seed, and it would still match with its last draws dropped or a panel renamed.
+- An excusal returns the juror to every later draw, including the next one for the same case. To keep someone out for the term, defer them past its end.
+- Recorded service is final, and a closed panel never reopens.
+- Once the log is full, nothing can be changed, and open panels can't be closed. A panel can be any size, so nine draws of a whole pool of 100,000 fill it, where 1,500 panels of 60 use under a third.
+- If the disk damages the end of the journal after a crash, the server starts with a warning and without those requests, even ones that it had confirmed.
+
 ## What's proved
 
 The proofs cover reading a request's line, the function that the server calls to carry it out, the function that answers queries, and the replay. They stop at the connection, the clock and the disk, and they assume that memory doesn't run out. src/promises.stet says what each request has to do.
@@ -91,7 +101,7 @@ What a clerk is shown
 A challenge
 - Every request that's carried out is added to the log with the jurors that it drew, and no entry is ever changed. The parts of a reply to `LOG` add up to the whole log.
 - After any requests from the start of term, that reply replays with the term's seed, and gives the same panels, member for member and in the same order.
-- A replay accepts a log only if a server with that seed would have logged just those entries. So it rejects a panel that the seed doesn't give, and a request that would have been refused. That doesn't show that the log is the court's own (NOTES.md).
+- A replay accepts a log only if a server with that seed would have logged just those entries. So it rejects a panel that the seed doesn't give, and a request that would have been refused. That doesn't show that the log is the court's own (see Limits).
 
 ## What's only tested
 
