@@ -29,7 +29,7 @@ A request is one line of words, and its reply is `OK …` or `ERR reason …`. A
 | `SUMMON juror…` | Adds jurors to the pool | |
 | `DRAW panel size` | Opens a panel with a new name | Its jurors, in the order drawn |
 | `EXCUSE panel juror…` | Sends jurors back to the pool | |
-| `DEFER juror yyyy-mm-dd` | Takes a juror off any panel, and out of draws before that date | |
+| `DEFER juror yyyy-mm-dd` | Takes a juror off any panel, and out of draws before that date | `off-panel panel`, if it took them off one. Tell that courtroom |
 | `SERVE panel juror…` | Records who was chosen, which finishes their term | |
 | `CLOSE panel` | Returns the rest of the panel to the pool | |
 | `PANEL panel` | | `open` or `closed`, and its jurors as drawn |

@@ -182,7 +182,7 @@ test "a deferral takes a juror off a panel, outlasts that panel, and can be corr
     set_clock("2027-03-01T09:00:00-06:00")
     summon_eight()
     expect send("clerk", "DRAW lee 3") == "OK G C B"
-    expect send("clerk", "DEFER C 9999-12-31") == "OK"
+    expect send("clerk", "DEFER C 9999-12-31") == "OK off-panel lee"
     expect send("clerk", "MEMBERS lee") == "OK G B"
     expect send("clerk", "SERVE lee B") == "OK"
     expect send("clerk", "CLOSE lee") == "OK"
@@ -193,6 +193,35 @@ test "a deferral takes a juror off a panel, outlasts that panel, and can be corr
     expect send("clerk", "DEFER C 2027-02-28") == "ERR date-past"
     expect send("clerk", "DEFER C 2027-03-01") == "OK"
     expect send("clerk", "AVAILABLE") == "OK 7"
+  })
+}
+
+test "a deferral names the panel that it took the juror off, whatever its date, and no other" {
+  with_server(() => {
+    set_clock("2027-03-01T09:00:00-06:00")
+    date = each("2027-03-01", "2099-01-01")
+    summon_eight()
+    expect send("clerk", "DRAW lee 3") == "OK G C B"
+    expect send("clerk", "EXCUSE lee B") == "OK"
+    expect send("clerk", "DRAW cho 2") == "OK E B"
+    expect send("office", "DEFER B 2027-02-28") == "ERR date-past"
+    expect send("office", "DEFER B {date}") == "OK off-panel cho"
+    expect send("clerk", "MEMBERS cho") == "OK E"
+    expect logged_requests().last() == "DEFER B {date}"
+
+    expect send("clerk", "CLOSE lee") == "OK"
+    for id in ["A", "B", "G"] { expect send("office", "DEFER {id} {date}") == "OK" }
+  })
+}
+
+test "when a juror is deferred and drawn at once, the office is told just if the draw took them" {
+  with_server(() => {
+    summon_eight()
+    replies = simulate(only: [], () => {
+      tasks.all(() => send("clerk", "DRAW lee 2"), () => send("office", "DEFER G 2099-01-01"))
+    })
+
+    expect replies is ("OK G C", "OK off-panel lee") | ("OK C B", "OK")
   })
 }
 
@@ -210,7 +239,7 @@ test "the log has every request that was carried out, in order, through a restar
     summon_eight()
     expect send("clerk", "DRAW lee 9") == "ERR too-few 8"
     expect send("clerk", "DRAW lee 3") == "OK G C B"
-    expect send("clerk", "DEFER C 2027-03-08") == "OK"
+    expect send("clerk", "DEFER C 2027-03-08") == "OK off-panel lee"
 
     start([])
     set_clock("2027-03-02T09:00:00-06:00")
@@ -317,7 +346,10 @@ test "whatever fails while clerks act at once, the log has just what they were t
     logged = logged_requests()
     for i, request in requests {
       entries = logged.filter(entry => entry.starts_with(request))
-      if replies[i].strip_prefix("OK") is some(drawn) {
+      if replies[i].strip_prefix("OK off-panel ") is some(name) {
+        expect request.starts_with("DEFER E") and entries == [request]
+        expect send("auditor", "PANEL {name}").words().has("E")
+      } else if replies[i].strip_prefix("OK") is some(drawn) {
         expect entries == [if drawn.is_empty() { request } else { "{request} ={drawn}" }]
       } else if replies[i] is "ERR unconfirmed" | "" {
         expect entries.size <= 1

@@ -279,8 +279,9 @@ pub fn Pool.excuse(edit self, name: PanelName, ids: [JurorId]) {
 }
 
 // Keeps a juror out of draws before `date`, and takes them off their panel if they're on one. It
-// replaces any earlier deferral, so that a wrong date can be put right.
-pub fn Pool.defer(edit self, id: JurorId, date: Date, today: Date) {
+// replaces any earlier deferral, so that a wrong date can be put right. Returns the panel that they
+// were taken off.
+pub fn Pool.defer(edit self, id: JurorId, date: Date, today: Date) -> PanelName? {
   claim succeeds
     == ((old @jurors).get(id) is some(was) and was.place is not :served and today <= date)
   claim if fails { identical(self, old self) }
@@ -293,9 +294,11 @@ pub fn Pool.defer(edit self, id: JurorId, date: Date, today: Date) {
     every day: Date { may_be_drawn(@jurors[id], day) == (date <= day) }
   }
 
-  if @juror(id).place is :served { fail Refusal.already_served(id) }
+  place = @juror(id).place
+  if place is :served { fail Refusal.already_served(id) }
   if date < today { fail Refusal.date_past }
   @jurors[id] = Juror { place: :in_pool, deferred_to: date }
+  if place is :on_panel(name) { name } else { none }
 }
 
 // Records that these members of a panel were chosen to serve, which finishes their term.

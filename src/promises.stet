@@ -1,10 +1,11 @@
 // What SPEC.md and README.md promise of each request. The claims of `Term.execute` hold the server
 // to these. They share no code with the rules that they judge, and have the limits written out.
 import time { Date }
-import ./names { JurorId }
+import ./names { JurorId, PanelName, as_words }
 import ./pool { Juror, Panel, Pool, may_be_drawn, only_added, only_moved, only_set }
 import ./refusal { Refusal }
-import ./term { Command, Entry }
+import ./spacing { spaced }
+import ./term { Command, Entry, Receipt, Request }
 
 // The log's entries and the jurors that they list have reached a million in all.
 pub spec fn is_full(log: [Entry]) -> Bool { weight_of(log) >= 1_000_000 }
@@ -63,6 +64,22 @@ pub spec fn is_true_reason(before: Pool, command: Command, refusal: Refusal) -> 
       request is :defer(asked, _) and asked == id and before.place_of(id) == :served
     :date_past => request is :defer(_, date) and date < command.today
     :log_full => false
+  }
+}
+
+// The panel whose courtroom has to be told that a deferral took one of its jurors.
+pub spec fn panel_to_tell(before: Pool, request: Request) -> PanelName? {
+  if request is :defer(id, _) and before.place_of(id) is some(:on_panel(name)) {
+    name
+  } else {
+    none
+  }
+}
+
+pub spec fn reply_to(receipt: Receipt) -> [u8] {
+  match receipt.off_panel {
+    some(name) => "OK off-panel ".bytes + name.bytes + "\n"
+    none => "OK".bytes + spaced(as_words(receipt.drawn)) + "\n"
   }
 }
 

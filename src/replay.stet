@@ -85,8 +85,8 @@ fn replay_entry(edit term: Term, number: Int, entry: Entry) {
       and term.log == (old term).log + [entry]
   }
 
-  drawn = term.execute(entry.command) catch refusal { fail Discrepancy.refused(number, refusal) }
-  if drawn != entry.drawn { fail Discrepancy.other_panel(number, drawn) }
+  receipt = term.execute(entry.command) catch refusal { fail Discrepancy.refused(number, refusal) }
+  if receipt.drawn != entry.drawn { fail Discrepancy.other_panel(number, receipt.drawn) }
 }
 
 // The text is a whole reply to LOG, and its lines say these entries.
@@ -110,8 +110,8 @@ fn new_term(seed: Seed) -> Term? { Term(seed) }
 
 fn after_entry(term: Term, entry: Entry) -> Term? {
   var server = copy term
-  drawn = server.execute(entry.command) catch _ { return none }
-  if drawn == entry.drawn { server } else { none }
+  receipt = server.execute(entry.command) catch _ { return none }
+  if receipt.drawn == entry.drawn { server } else { none }
 }
 
 proof fn each_entry_was_logged(seed: Seed, entries: [Entry], at: Int) {

@@ -6,13 +6,12 @@ import time { Date }
 import zone { Zone }
 import server/listener
 import server/state_machine
-import ./names { JurorId }
 import ./protocol { Malformed, Message }
 import ./queries { Query, Reply }
 import ./refusal { Refusal }
-import ./term { Command, Term }
+import ./term { Command, Receipt, Term }
 
-pub shared port Office = state_machine.Machine<Term, Command, Query, List<JurorId>, Refusal, Reply>
+pub shared port Office = state_machine.Machine<Term, Command, Query, Receipt, Refusal, Reply>
 
 const max_line_size = 64 << 10
 
@@ -88,8 +87,8 @@ fn respond(
 ) {
   match message {
     :request(request) => {
-      drawn = state_machine.execute(Office, Command { today, request })
-      replies.add("OK{names.listed(drawn)}\n")
+      receipt = state_machine.execute(Office, Command { today, request })
+      replies.add(receipt.line())
     }
     :query(first) => {
       var next: Query? = first

@@ -27,6 +27,19 @@ pub Command is Bytes
 // A command that was carried out, and the jurors that it drew.
 pub data Entry { command: Command, drawn: List<JurorId> }
 
+// What the clerk is told of a command that was carried out.
+pub data Receipt {
+  drawn: List<JurorId> = [],
+  off_panel: PanelName? = none,  // the open panel that a deferral took its juror off
+}
+
+// The whole reply.
+pub fn Receipt.line(self) -> Text {
+  claim result.bytes == promises.reply_to(self)
+
+  if @off_panel is some(name) { "OK off-panel {name}\n" } else { "OK{names.listed(@drawn)}\n" }
+}
+
 // One for the entry, and one for each juror that it lists.
 fn Entry.weight(self) -> Int {
   listed = match @command.request {
@@ -61,8 +74,8 @@ pub fn Term.new(seed: Seed) -> Term {
   Term { pool: Pool(seed) }
 }
 
-// Carries out a command and logs it. Returns the jurors that it drew.
-pub fn Term.execute(edit self, command: Command) -> List<JurorId> {
+// Carries out a command and logs it.
+pub fn Term.execute(edit self, command: Command) -> Receipt {
   // The other claims only cover calls that return, and a panic or a hang here stops every clerk.
   claim never panics
   claim terminates
@@ -71,39 +84,42 @@ pub fn Term.execute(edit self, command: Command) -> List<JurorId> {
   claim if promises.is_full(old @log) {
     fails Refusal.log_full
   } else if promises.is_valid(old @pool, command) {
-    succeeds and promises.is_outcome(old @pool, command, result, @pool)
+    succeeds and promises.is_outcome(old @pool, command, result.drawn, @pool)
   } else {
     fails Refusal(reason) and promises.is_true_reason(old @pool, command, reason)
   }
 
   claim if fails { identical(self, old self) }
-  claim if succeeds { @log == old @log + [Entry { command, drawn: result }] }
+  claim if succeeds { @log == old @log + [Entry { command, drawn: result.drawn }] }
+  claim if succeeds {
+    result.off_panel == promises.panel_to_tell(old @pool, command.request)
+  }
 
   // Whatever the command, it only draws jurors who may be drawn on its date.
   claim if succeeds {
-    every id in result {
+    every id in result.drawn {
       (old @pool).jurors.get(id) is some(juror) and pool.may_be_drawn(juror, command.today)
     }
   }
 
   claim if succeeds and command.request is :draw(_, size) {
-    result.size == size and result.all_distinct(id => id)
+    result.drawn.size == size and result.drawn.all_distinct(id => id)
   }
 
   if @log_weight >= max_log_weight { fail Refusal.log_full }
 
-  var drawn = List<JurorId>()
+  var receipt = Receipt {}
   match command.request {
     :summon(jurors) => @pool.summon(jurors)
-    :draw(panel, size) => drawn = @pool.draw(panel, size, command.today)
+    :draw(panel, size) => receipt.drawn = @pool.draw(panel, size, command.today)
     :excuse(panel, jurors) => @pool.excuse(panel, jurors)
-    :defer(juror, date) => @pool.defer(juror, date, command.today)
+    :defer(juror, date) => receipt.off_panel = @pool.defer(juror, date, command.today)
     :serve(panel, jurors) => @pool.serve(panel, jurors)
     :close(panel) => @pool.close(panel)
   }
 
-  entry = Entry { command, drawn }
+  entry = Entry { command, drawn: receipt.drawn }
   @log_weight += entry.weight()
   @log.push(entry)
-  drawn
+  receipt
 }

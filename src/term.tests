@@ -19,8 +19,9 @@ fn Model.available(self, today: Date) -> List<JurorId> {
   })
 }
 
-// Returns the jurors drawn, or none for a refusal.
-fn Model.execute(edit self, request: Request, today: Date) -> List<JurorId>? {
+// Returns none for a refusal.
+fn Model.execute(edit self, request: Request, today: Date) -> Receipt? {
+  var receipt = Receipt {}
   match request {
     :summon(ids) => {
       if ids.any(id => @summoned.has(id)) { return none }
@@ -31,7 +32,7 @@ fn Model.execute(edit self, request: Request, today: Date) -> List<JurorId>? {
       @used_names.push(name)
       ranked = @available(today).sorted_by(id => sha256.sha256("spring {@used_names.size} {id}"))
       @open_panels[name] = ranked[..size]
-      return ranked[..size]
+      receipt.drawn = ranked[..size]
     }
     :excuse(name, ids) | :serve(name, ids) => {
       edit members = @open_panels.get(name) else return none
@@ -41,13 +42,17 @@ fn Model.execute(edit self, request: Request, today: Date) -> List<JurorId>? {
     }
     :defer(deferred, date) => {
       if not @summoned.has(deferred) or @served.has(deferred) or date < today { return none }
-      for _, edit members in @open_panels { members.retain(id => id != deferred) }
+      for name, edit members in @open_panels {
+        if members.has(deferred) { receipt.off_panel = name }
+        members.retain(id => id != deferred)
+      }
+
       @deferrals[deferred] = date
     }
     :close(name) => _ = try @open_panels.swap_remove(name)
   }
 
-  List<JurorId>()
+  receipt
 }
 
 fn any_date() -> Date { Date { year: 2027, month: 3, day: 1 + Sim.below(4) } }
@@ -88,13 +93,13 @@ test "a term agrees with the model, is the same after it's saved, and replays fr
     for _ in 0..120 {
       (today, request) = (any_date(), any_request(model.used_names.size))
       before = term
-      drawn: List<JurorId>? = term.execute(Command { today, request }) catch refusal {
+      receipt: Receipt? = term.execute(Command { today, request }) catch refusal {
         expect term == before
         if refusal is :too_few(available) { expect available == model.available(today).size }
         none
       }
 
-      expect drawn == model.execute(request, today)
+      expect receipt == model.execute(request, today)
       expect term.pool.available(today) == model.available(today)
       for name in model.used_names {
         expect term.pool.panel(name).is_open == model.open_panels.has(name)
