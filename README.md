@@ -30,7 +30,7 @@ A request is one line of words, and its reply is `OK …` or `ERR reason …`. A
 | `DRAW panel size` | Opens a panel with a new name | Its jurors, in the order drawn |
 | `EXCUSE panel juror…` | Sends jurors back to the pool | |
 | `DEFER juror yyyy-mm-dd` | Takes a juror off any panel, and out of draws before that date | `off-panel panel`, if it took them off one. Tell that courtroom |
-| `SERVE panel juror…` | Records who was chosen, which finishes their term | |
+| `SERVE panel juror…` | Records who was chosen, which finishes their term. The panel may have closed | |
 | `CLOSE panel` | Returns the rest of the panel to the pool | |
 | `PANEL panel` | | `open` or `closed`, and its jurors as drawn |
 | `MEMBERS panel` | | The jurors who are still on it |
@@ -44,7 +44,7 @@ A juror's ID has up to 32 capitals, digits and hyphens. A panel's name has up to
 | After `ERR` | Meaning |
 |-|-|
 | `too-few n` | The draw was refused, because only n jurors are available |
-| `already-summoned juror`, `already-served juror`, `no-such-juror juror`, `not-on-panel juror`, `panel-exists panel`, `panel-closed panel`, `no-such-panel panel`, `date-past` | The request doesn't fit the pool as it is |
+| `already-summoned juror`, `already-served juror`, `no-such-juror juror`, `not-on-panel juror`, `on-panel juror panel`, `panel-exists panel`, `panel-closed panel`, `no-such-panel panel`, `date-past` | The request doesn't fit the pool as it is |
 | `wrong-arguments`, `bad-juror`, `bad-panel`, `bad-size`, `bad-date`, `repeated-juror juror` | The request is malformed |
 | `pool-full` | The term would have over 100,000 jurors |
 | `log-full` | The log's entries and the jurors that they list have reached a million in all. The term can still be read, but not changed |
@@ -52,6 +52,18 @@ A juror's ID has up to 32 capitals, digits and hyphens. A panel's name has up to
 | `unconfirmed` | The request may or may not have been saved. The connection is closed |
 
 Apart from `unconfirmed`, an `ERR` means that nothing changed. A line that gets no reply may or may not have been carried out. If a `DRAW` gets `unconfirmed` or no reply, send it again with the same name. It can't draw a second panel, and if it gets `panel-exists`, `PANEL` shows the first.
+
+## When a jury wasn't recorded
+
+If a panel was closed before its `SERVE`, the chosen jurors went back to the pool, and can be drawn for another trial. Send the `SERVE` as soon as you notice. It works for anyone who was still on the panel when it closed, even if they've since been deferred, or been on other panels and come back. The panel stays closed.
+
+It's done for all of the jurors named or for none, and a refusal names the first who can't be recorded:
+
+| After `ERR` | Meaning |
+|-|-|
+| `not-on-panel juror` | They weren't on the panel when it closed |
+| `already-served juror` | They've been recorded as serving since then |
+| `on-panel juror panel` | They're now on that open panel, whose clerk has to send them back first |
 
 ## When a draw is challenged
 

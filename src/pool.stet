@@ -21,8 +21,11 @@ pub fn Juror.is_available(self, today: Date) -> Bool {
   @place is :in_pool and (@deferred_to else today) <= today
 }
 
-// `drawn` is the panel as it was drawn, including those who have since left it.
-pub data Panel { drawn: List<JurorId>, is_open: Bool = true }
+pub data Panel {
+  drawn: List<JurorId>,  // the panel as it was drawn, including those who have since left it
+  is_open: Bool = true,
+  released: Set<JurorId> = Set(),  // those who were still on it when it closed
+}
 
 pub type PanelSize = Int where it >= 1
 
@@ -44,10 +47,15 @@ pub type Pool {
     }
   }
 
-  // A panel stays as it was drawn, and once it's closed it stays closed.
+  // No other request finishes a juror's term.
+  claim every method except [serve] {
+    every id, was in old @jurors { (@place_of(id) == :served) == (was.place is :served) }
+  }
+
+  // A panel stays as it was drawn, and once it's closed it never changes.
   claim every method {
     every name, was in old @panels {
-      @panels.get(name) is some(now) and now.drawn == was.drawn and (was.is_open or not now.is_open)
+      @panels.get(name) is some(now) and now.drawn == was.drawn and (was.is_open or now == was)
     }
   }
 
@@ -67,11 +75,14 @@ pub type Pool {
     if (old self).panels_match_places() { @panels_match_places() }
   }
 
-// Whoever is on a panel was drawn for it, and no panel lists anyone twice. A new pool has this, and
-// each method keeps it. It isn't a plain claim on Pool, because those are tested whenever a pool is
-// loaded, and for the largest panel that took most of a minute.
+// Whoever is on a panel, or was when it closed, was drawn for it, and no panel lists anyone twice.
+// A new pool has this, and each method keeps it. It isn't a plain claim on Pool, because those are
+// tested whenever a pool is loaded, and for the largest panel that took most of a minute.
 pub spec fn Pool.panels_match_places(self) -> Bool {
   (every _, panel in @panels { panel.drawn.all_distinct(id => id) })
+    and (every _, panel in @panels {
+      every id in panel.released { panel.drawn.has(id) }
+    })
     and every id, juror in @jurors {
       if juror.place is :on_panel(name) { @panels.get(name) is some(panel) and panel.drawn.has(id) }
     }
@@ -79,7 +90,7 @@ pub spec fn Pool.panels_match_places(self) -> Bool {
 
 spec fn may_move(from: Place, to: Place) -> Bool {
   match from {
-    :in_pool => to is not :served
+    :in_pool => true
     :on_panel(name) => if to is :on_panel(other) { other == name }
     :served => to is :served
   }
@@ -301,20 +312,24 @@ pub fn Pool.defer(edit self, id: JurorId, date: Date, today: Date) -> PanelName?
   if place is :on_panel(name) { name } else { none }
 }
 
-// Records that these members of a panel were chosen to serve, which finishes their term.
+// Records that these members of a panel were chosen to serve, which finishes their term. If the
+// panel has closed, its members are those who were on it then.
 pub fn Pool.serve(edit self, name: PanelName, ids: [JurorId]) {
-  claim succeeds == (old self).has_on_open_panel(name, ids)
+  claim succeeds
+    == ((old self).has_on_open_panel(name, ids) or (old self).may_serve_late(name, ids))
   claim if succeeds {
     only_moved(old @jurors, @jurors, ids, :served)
   } else {
     identical(self, old self)
   }
 
-  @check_members(name, ids)
+  panel = @panels.get(name) else fail Refusal.no_such_panel(name)
+  if panel.is_open { @check_members(name, ids) } else { @check_late_service(panel, ids) }
   for id in ids { @jurors[id].place = :served }
 }
 
-// Ends a panel. Those who are still on it weren't chosen, and go back to the pool.
+// Ends a panel. Those who are still on it go back to the pool, and the panel remembers them, in
+// case any were chosen but not recorded.
 pub fn Pool.close(edit self, name: PanelName) {
   claim succeeds == ((old @panels).get(name) is some(panel) and panel.is_open)
   claim if fails { identical(self, old self) }
@@ -325,22 +340,43 @@ pub fn Pool.close(edit self, name: PanelName) {
     }
   }
 
-  claim if succeeds {
-    only_set(old @panels, @panels, name, Panel { ..(old @panels)[name], is_open: false })
-  }
+  claim if succeeds { only_closed(old self, self, name) }
 
   @check_open(name)
-  for _, edit juror in @jurors {
-    if juror.place == :on_panel(name) { juror.place = :in_pool }
+  var released = Set<JurorId>()
+  for id, edit juror in @jurors {
+    if juror.place == :on_panel(name) {
+      juror.place = :in_pool
+      released.add(id)
+    }
   }
 
   @panels[name].is_open = false
+  @panels[name].released = released
+}
+
+// This panel is now closed and remembers just who was on it, and no other is new or has changed.
+pub spec fn only_closed(before: Pool, after: Pool, name: PanelName) -> Bool {
+  before.panels.get(name) is some(was)
+    and after.panels.get(name) is some(now)
+    and now.drawn == was.drawn
+    and not now.is_open
+    and only_set(before.panels, after.panels, name, now)
+    and every id: JurorId {
+      now.released.has(id) == (before.place_of(id) == :on_panel(name))
+    }
 }
 
 pub spec fn Pool.has_on_open_panel(self, name: PanelName, ids: [JurorId]) -> Bool {
   @panels.get(name) is some(panel) and panel.is_open and every id in ids {
     @jurors.get(id) is some(juror) and juror.place == :on_panel(name)
   }
+}
+
+pub spec fn Pool.may_serve_late(self, name: PanelName, ids: [JurorId]) -> Bool {
+  @panels.get(name) is some(panel)
+    and not panel.is_open
+    and every id in ids { panel.released.has(id) and @place_of(id) == :in_pool }
 }
 
 fn Pool.check_open(self, name: PanelName) {
@@ -351,5 +387,18 @@ fn Pool.check_members(self, name: PanelName, ids: [JurorId]) {
   @check_open(name)
   for id in ids {
     if not @is_on_panel(id, name) { fail Refusal.not_on_panel(id) }
+  }
+}
+
+// A deferred juror is still in the pool, so a deferral is no obstacle.
+fn Pool.check_late_service(self, closed: Panel, ids: [JurorId]) {
+  for id in ids {
+    juror = @jurors.get(id) else fail Refusal.not_on_panel(id)
+    if not closed.released.has(id) { fail Refusal.not_on_panel(id) }
+    match juror.place {
+      :in_pool => {}
+      :served => fail Refusal.already_served(id)
+      :on_panel(other) => fail Refusal.on_panel(id, other)
+    }
   }
 }

@@ -2,7 +2,7 @@
 // to these. They share no code with the rules that they judge, and have the limits written out.
 import time { Date }
 import ./names { JurorId, PanelName, as_words }
-import ./pool { Juror, Panel, Pool, may_be_drawn, only_added, only_moved, only_set }
+import ./pool { Juror, Panel, Pool, may_be_drawn, only_added, only_closed, only_moved, only_set }
 import ./refusal { Refusal }
 import ./spacing { spaced }
 import ./term { Command, Entry, Receipt, Request }
@@ -31,7 +31,8 @@ pub spec fn is_valid(before: Pool, command: Command) -> Bool {
       and every id in ids { not before.jurors.has(id) }
     :draw(name, size) =>
       not before.panels.has(name) and size <= available_count(before, command.today)
-    :excuse(name, ids) | :serve(name, ids) => before.has_on_open_panel(name, ids)
+    :excuse(name, ids) => before.has_on_open_panel(name, ids)
+    :serve(name, ids) => before.has_on_open_panel(name, ids) or before.may_serve_late(name, ids)
     :defer(id, date) =>
       before.place_of(id) is some(place) and place is not :served and command.today <= date
     :close(name) => before.panels.get(name) is some(panel) and panel.is_open
@@ -41,6 +42,13 @@ pub spec fn is_valid(before: Pool, command: Command) -> Bool {
 // Whether the reason that a clerk is given is true of this command and this pool.
 pub spec fn is_true_reason(before: Pool, command: Command, refusal: Refusal) -> Bool {
   request = command.request
+  if request is :serve(name, ids) and before.panels.get(name) is some(panel) and not panel.is_open {
+    // It's about the first juror in the line who can't be recorded.
+    return any at in 0..ids.size {
+      before.may_serve_late(name, ids[..at]) and obstacle(before, panel, ids[at]) == refusal
+    }
+  }
+
   match refusal {
     :already_summoned(id) => request is :summon(ids) and ids.has(id) and before.jurors.has(id)
     :pool_full => request is :summon(ids) and before.jurors.size + ids.size > 100_000
@@ -52,7 +60,7 @@ pub spec fn is_true_reason(before: Pool, command: Command, refusal: Refusal) -> 
     :no_such_panel(name) => request is :excuse(asked, _) | :serve(asked, _) | :close(asked)
       and asked == name
       and not before.panels.has(name)
-    :panel_closed(name) => request is :excuse(asked, _) | :serve(asked, _) | :close(asked)
+    :panel_closed(name) => request is :excuse(asked, _) | :close(asked)
       and asked == name
       and before.panels.get(name) is some(panel)
       and not panel.is_open
@@ -63,8 +71,15 @@ pub spec fn is_true_reason(before: Pool, command: Command, refusal: Refusal) -> 
     :already_served(id) =>
       request is :defer(asked, _) and asked == id and before.place_of(id) == :served
     :date_past => request is :defer(_, date) and date < command.today
-    :log_full => false
+    :on_panel(_, _) | :log_full => false
   }
+}
+
+// The first reason that applies, if this juror can't be recorded as serving for a closed panel.
+spec fn obstacle(before: Pool, closed: Panel, id: JurorId) -> Refusal? {
+  if not closed.released.has(id) or not before.jurors.has(id) { return :not_on_panel(id) }
+  if before.place_of(id) == :served { return :already_served(id) }
+  if before.place_of(id) is some(:on_panel(other)) { :on_panel(id, other) } else { none }
 }
 
 // The panel whose courtroom has to be told that a deferral took one of its jurors.
@@ -107,8 +122,7 @@ pub spec fn is_outcome(before: Pool, command: Command, drawn: [JurorId], after: 
         }
     }
     :close(name) => drawn.is_empty()
-      and before.panels.get(name) is some(panel)
-      and only_set(before.panels, after.panels, name, Panel { ..panel, is_open: false })
+      and only_closed(before, after, name)
       and after.panels.keys() == before.panels.keys()
       and every id: JurorId {
         after.jurors.get(id)

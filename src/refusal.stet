@@ -10,6 +10,7 @@ pub type Refusal =
   | panel_closed(PanelName)
   | not_on_panel(JurorId)
   | already_served(JurorId)
+  | on_panel(JurorId, PanelName)
   | date_past
   | pool_full
   | log_full
@@ -25,6 +26,7 @@ pub fn Refusal.words(self) -> Text {
     :panel_closed(name) => "panel-closed {name}"
     :not_on_panel(id) => "not-on-panel {id}"
     :already_served(id) => "already-served {id}"
+    :on_panel(id, name) => "on-panel {id} {name}"
     :date_past => "date-past"
     :pool_full => "pool-full"
     :log_full => "log-full"

@@ -9,6 +9,7 @@ type Model {
   served: List<JurorId> = [],
   deferrals: Map<JurorId, Date> = Map(),
   open_panels: Map<PanelName, List<JurorId>> = Map(),
+  closed_panels: Map<PanelName, List<JurorId>> = Map(),  // as they were when they closed
   used_names: List<PanelName> = [],
 }
 
@@ -17,6 +18,19 @@ fn Model.available(self, today: Date) -> List<JurorId> {
     is_deferred = @deferrals.get(id) is some(date) and today < date
     not is_deferred and not @served.has(id) and not @open_panels.any((_, ids) => ids.has(id))
   })
+}
+
+// Why these jurors can't be recorded as serving for a panel that has closed.
+fn Model.late_refusal(self, name: PanelName, ids: [JurorId]) -> Refusal? {
+  for id in ids {
+    if not @closed_panels[name].has(id) { return :not_on_panel(id) }
+    if @served.has(id) { return :already_served(id) }
+    for other, members in @open_panels {
+      if members.has(id) { return :on_panel(id, other) }
+    }
+  }
+
+  none
 }
 
 // Returns none for a refusal.
@@ -34,6 +48,10 @@ fn Model.execute(edit self, request: Request, today: Date) -> Receipt? {
       @open_panels[name] = ranked[..size]
       receipt.drawn = ranked[..size]
     }
+    :serve(name, ids) if @closed_panels.has(name) => {
+      if @late_refusal(name, ids) is not none { return none }
+      @served.extend(ids)
+    }
     :excuse(name, ids) | :serve(name, ids) => {
       edit members = @open_panels.get(name) else return none
       if not ids.all(id => members.has(id)) { return none }
@@ -49,7 +67,7 @@ fn Model.execute(edit self, request: Request, today: Date) -> Receipt? {
 
       @deferrals[deferred] = date
     }
-    :close(name) => _ = try @open_panels.swap_remove(name)
+    :close(name) => @closed_panels[name] = try @open_panels.swap_remove(name)
   }
 
   receipt
@@ -96,6 +114,10 @@ test "a term agrees with the model, is the same after it's saved, and replays fr
       receipt: Receipt? = term.execute(Command { today, request }) catch refusal {
         expect term == before
         if refusal is :too_few(available) { expect available == model.available(today).size }
+        if request is :serve(name, ids) and model.closed_panels.has(name) {
+          expect refusal == model.late_refusal(name, ids)
+        }
+
         none
       }
 
