@@ -7,7 +7,8 @@ A TCP server from which clerks draw jury panels. It carries out requests one at 
     stet build
     tmp/main serve --listen 127.0.0.1:7000 --data data --seed spring --zone America/Chicago
 
-A data folder holds one term, and keeps the seed that it began with. `--zone` is the court's time zone, which decides when a deferral date begins. Stop it with SIGTERM before an upgrade, since a new build won't recover from an old one's crash.
+A data folder holds one term, and keeps the seed that it began with. `--zone` is the court's time zone, which decides when a deferral date begins.
+Stop it with SIGTERM before an upgrade, since a new build won't recover from an old one's crash. Don't force it with `DATA_NEW_RULES=1`, which could carry out a `SERVE` that the old build had refused. A build from before `SERVE` worked on closed panels can't read what this one saves, so copy the folder first if you may want to go back.
 
 Any client that sends lines will do. In another terminal, with bash alone:
 

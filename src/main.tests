@@ -1,4 +1,5 @@
 // These tests run the real main on a simulated network, disk and clock.
+import codec
 import net
 import tasks
 import time
@@ -381,6 +382,36 @@ test "when a juror is recorded late and drawn at once, only one of those happens
 
     expect replies is ("OK", "OK E A") | ("ERR on-panel B cho", "OK E B")
   })
+}
+
+// What the build before late service saved, in base 64, when it was stopped with SIGTERM after
+// SUMMON A B C D E F G H, DRAW lee 5, EXCUSE lee D and CLOSE lee.
+const old_snapshot: Str = """
+  CgoKCgoKCgoKCgoKCgoKCgoKCgoKCgoKCgoKCgoKCgoKCgoKCgoKCgoKCgoKCjM0MjY2NTAwMjMgIzIgMzI1Cgoy
+  MDYxNzQ2MTgxIDAgU4MAbkSXXuikApYx69lggr0wGDcZWVHBU5VoQUFBQkFDQURBRUFGQUdBSGVBR0FDQUJBREFG
+  gr0wGDcZWVHCmFxDbGVlBWCCvTAYNxlZUcKvZUNsZWVhQURggr0wGDcZWVHB6BxDbGVlEoNTE2Gj6exiQ2xlZYIQ
+  FZYxAGVBR0FDQUJBREFGcEFBgs7WKvrgwCbpQUKCztYq+uDAJulBQ4LO1ir64MAm6UFEgs7WKvrgwCbpQUWCztYq
+  +uDAJulBRoLO1ir64MAm6UFHgs7WKvrgwCbpQUiCztYq+uDAJulGc3ByaW5nCgoyMTg0MjEzNDk2IDEgCg==
+  """
+
+test "a jury can be recorded for a panel that the old build closed" {
+  scenarios.run(
+    main,
+    autostart: false,
+    settings: "{serve_words} --seed spring".words().list(),
+    () => {
+      snapshot = codec.from_base64(old_snapshot.replace("\n", "")) else panic("that isn't base 64")
+      write_file("data/state_machine.0", "\n{"-".repeat(62)}\n")
+      write_file("data/state_machine.1", snapshot)
+      start([])
+      expect_replies("clerk", [("SERVE lee D", "ERR not-on-panel D"), ("SERVE lee G", "OK")])
+
+      if each(false, true) { send_sigterm() } else { power_loss() }
+      start([])
+      expect_replies("after", [("SERVE lee G", "ERR already-served G"), ("SERVE lee C", "OK")])
+      expect replay_log("spring").stdout == "lee G C B D F\nMATCH: 1 panel from 6 requests\n"
+    },
+  )
 }
 
 test "a replay with another seed fails" {

@@ -153,6 +153,27 @@ pub fn Pool.new(seed: Seed) -> Pool {
   Pool { seed }
 }
 
+// Upgrades a pool whose closed panels don't say whom they released. That's everyone who was drawn
+// and didn't leave early.
+pub fn with_released(saved: Pool, early_leavers: Set<(PanelName, JurorId)>) -> Pool {
+  claim result.seed == saved.seed and identical(result.jurors, saved.jurors)
+  claim result.panels.keys() == saved.panels.keys()
+  claim every name, was in saved.panels {
+    result.panels.get(name) is some(now) and now.drawn == was.drawn and now.is_open == was.is_open
+  }
+
+  claim if saved.panels_match_places() { result.panels_match_places() }
+
+  var panels = saved.panels
+  for name, edit panel in panels {
+    if not panel.is_open {
+      panel.released = Set.of(panel.drawn.filter(id => not early_leavers.has((name, id))))
+    }
+  }
+
+  Pool { ..saved, panels }
+}
+
 pub fn Pool.juror(self, id: JurorId) -> Juror {
   @jurors.get(id) else fail Refusal.no_such_juror(id)
 }

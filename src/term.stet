@@ -2,6 +2,7 @@
 import bytes { Bytes }
 import time { Date }
 import ./names { JurorId, PanelName, Seed }
+import ./old_terms { TermV1 }
 import ./pool { PanelSize, Pool }
 import ./promises
 import ./refusal { Refusal }
@@ -64,7 +65,15 @@ pub type Term { pub readonly pool: Pool, pub readonly log: List<Entry> = [], log
     if (old @pool).panels_match_places() { @pool.panels_match_places() }
   }
 
-pub Term is Bytes
+pub Term is Bytes {
+  is_saved = true
+  version = 2
+
+  fn upgrade(take old: TermV1) -> Term {
+    upgraded = pool.with_released(old.pool, old_terms.early_leavers(old.log))
+    Term { pool: upgraded, log: old.log, log_weight: old.log_weight }
+  }
+}
 
 pub fn Term.new(seed: Seed) -> Term {
   claim result.pool.seed == seed and result.log.is_empty()

@@ -134,11 +134,48 @@ test "a term agrees with the model, is the same after it's saved, and replays fr
   })
 }
 
-// These are saved as a Pool and a Term are, but have none of their claims.
-data LoosePool { seed: Seed, jurors: Map<JurorId, pool.Juror>, panels: Map<PanelName, pool.Panel> }
+// These are saved as a Pool and a Term were before version 2, but have none of their claims.
+data OldPanel { drawn: List<JurorId>, is_open: Bool }
+data LoosePool { seed: Seed, jurors: Map<JurorId, pool.Juror>, panels: Map<PanelName, OldPanel> }
+data OldTerm { pool: LoosePool, log: List<Entry>, log_weight: Int }
+
+OldTerm is Bytes
+
+// This is saved as a Term is now.
 data LooseTerm { pool: LoosePool, log: List<Entry>, log_weight: Int }
 
-LooseTerm is Bytes
+LooseTerm is Bytes {
+  is_saved = true
+  version = 2
+
+  fn upgrade(take old: OldTerm) -> LooseTerm {
+    LooseTerm { pool: old.pool, log: old.log, log_weight: old.log_weight }
+  }
+}
+
+fn saved_by_old_build(term: Term) -> List<u8> {
+  var saved = LoosePool { seed: term.pool.seed, jurors: term.pool.jurors, panels: Map() }
+  for name, panel in term.pool.panels {
+    saved.panels[name] = OldPanel { drawn: panel.drawn, is_open: panel.is_open }
+  }
+
+  bytes.encode(OldTerm { pool: saved, log: term.log, log_weight: term.log_weight })
+}
+
+test "a term that the old build saved loads as if this build had made it" {
+  simulate(() => {
+    var term = Term("spring")
+    for _ in 0..120 {
+      request = any_request(term.pool.panels.size)
+
+      // The old build refused this.
+      if request is :serve(name, _) and term.pool.panels.get(name)?.is_open == false { continue }
+      _ = term.execute(Command { today: any_date(), request }) catch _ {}
+    }
+
+    expect bytes.try_decode<Term>(saved_by_old_build(term)) == term
+  })
+}
 
 test "a saved term isn't loaded with a juror on a closed or missing panel, or a wrong weight" {
   (name, is_open, log_weight, is_loaded) = each(
@@ -149,7 +186,10 @@ test "a saved term isn't loaded with a juror on a closed or missing panel, or a 
   )
   var saved = LoosePool { seed: "spring", jurors: Map(), panels: Map() }
   saved.jurors["A"] = pool.Juror { place: :on_panel(PanelName(name)) }
-  saved.panels["lee"] = pool.Panel { drawn: ["A"], is_open }
-  loaded = bytes.try_decode<Term>(bytes.encode(LooseTerm { pool: saved, log: [], log_weight }))
-  expect (loaded is not none) == is_loaded
+  saved.panels["lee"] = OldPanel { drawn: ["A"], is_open }
+  encoded = each(
+    bytes.encode(LooseTerm { pool: saved, log: [], log_weight }),
+    bytes.encode(OldTerm { pool: saved, log: [], log_weight }),
+  )
+  expect (bytes.try_decode<Term>(encoded) is not none) == is_loaded
 }
