@@ -156,12 +156,7 @@ pub fn Pool.new(seed: Seed) -> Pool {
 // Upgrades a pool whose closed panels don't say whom they released. That's everyone who was drawn
 // and didn't leave early.
 pub fn with_released(saved: Pool, early_leavers: Set<(PanelName, JurorId)>) -> Pool {
-  claim result.seed == saved.seed and identical(result.jurors, saved.jurors)
-  claim result.panels.keys() == saved.panels.keys()
-  claim every name, was in saved.panels {
-    result.panels.get(name) is some(now) and now.drawn == was.drawn and now.is_open == was.is_open
-  }
-
+  claim differs_only_in_released(saved, result)
   claim if saved.panels_match_places() { result.panels_match_places() }
 
   var panels = saved.panels
@@ -172,6 +167,15 @@ pub fn with_released(saved: Pool, early_leavers: Set<(PanelName, JurorId)>) -> P
   }
 
   Pool { ..saved, panels }
+}
+
+pub spec fn differs_only_in_released(before: Pool, after: Pool) -> Bool {
+  after.seed == before.seed
+    and identical(after.jurors, before.jurors)
+    and after.panels.keys() == before.panels.keys()
+    and every name, was in before.panels {
+      after.panels.get(name) is some(now) and now.drawn == was.drawn and now.is_open == was.is_open
+    }
 }
 
 pub fn Pool.juror(self, id: JurorId) -> Juror {
@@ -366,6 +370,11 @@ pub fn Pool.close(edit self, name: PanelName) {
   @check_open(name)
   var released = Set<JurorId>()
   for id, edit juror in @jurors {
+    invariant every other: JurorId {
+      released.has(other)
+        == (not _rest.has(other) and (old self).place_of(other) == :on_panel(name))
+    }
+
     if juror.place == :on_panel(name) {
       juror.place = :in_pool
       released.add(id)

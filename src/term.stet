@@ -70,6 +70,9 @@ pub Term is Bytes {
   version = 2
 
   fn upgrade(take old: TermV1) -> Term {
+    claim result.log == old.log and pool.differs_only_in_released(old.pool, result.pool)
+    claim if old.pool.panels_match_places() { result.pool.panels_match_places() }
+
     upgraded = pool.with_released(old.pool, old_terms.early_leavers(old.log))
     Term { pool: upgraded, log: old.log, log_weight: old.log_weight }
   }
@@ -113,6 +116,18 @@ pub fn Term.execute(edit self, command: Command) -> Receipt {
 
   claim if succeeds and command.request is :draw(_, size) {
     result.drawn.size == size and result.drawn.all_distinct(id => id)
+  }
+
+  // Whatever the command, a juror is only recorded as serving for a panel that drew them, and never
+  // while they're on another.
+  claim every id: JurorId {
+    if @pool.place_of(id) == :served and (old @pool).place_of(id) != :served {
+      command.request is :serve(name, ids)
+        and ids.has(id)
+        and (if (old @pool).place_of(id) is some(:on_panel(current)) { current == name })
+        and @pool.panels.get(name) is some(panel)
+        and if (old @pool).panels_match_places() { panel.drawn.has(id) }
+    }
   }
 
   if @log_weight >= max_log_weight { fail Refusal.log_full }
