@@ -37,6 +37,32 @@ fn main() {
       panic("the replay has another panel")
     }
   }
+
+  serve_largest_panel_late(program, port)
+}
+
+// In a term of its own, the whole pool is recorded as serving after a restart.
+fn serve_largest_panel_late(program: Str, port: net.Port) {
+  first_server = start_server(program, port, "late")
+  members = as_clerk(port, clerk => {
+    fill_pool(edit clerk)
+    drawn = draw(edit clerk, "all", pool_size)
+    expect_reply(edit clerk, "CLOSE all", "OK")
+    drawn
+  })
+
+  stop_server(first_server)
+
+  second_server = start_server(program, port, "late")
+  as_clerk(port, clerk => {
+    for batch in members.chunks(1_980) {
+      expect_reply(edit clerk, "SERVE all {batch.join(" ")}", "OK")
+    }
+
+    expect_reply(edit clerk, "DRAW more 1", "ERR too-few 0")
+  })
+
+  stop_server(second_server)
 }
 
 // IDs are as long as they can be, and each line is nearly so.
@@ -125,8 +151,8 @@ fn as_clerk<T, E>(port: net.Port, work: fn(edit Connection) -> T fails E) -> T {
   work(edit clerk)
 }
 
-fn start_server(program: Str, port: net.Port) -> exec.Child {
-  words = "serve --listen 127.0.0.1:{port} --data data --seed spring --zone UTC"
+fn start_server(program: Str, port: net.Port, folder: Str = "data") -> exec.Child {
+  words = "serve --listen 127.0.0.1:{port} --data {folder} --seed spring --zone UTC"
   command = exec.any_program(program, words.words().map(word => copy word))
   :started(server) = exec.start(command, exec.Start { output: :pipe, error: :inherit })
     else panic("the server didn't start")
