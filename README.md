@@ -105,8 +105,12 @@ Requests
 - A draw takes the available jurors with the lowest tickets, lowest first. It never takes a juror who is on an open panel, has served or is deferred to a later date, and never takes anyone twice.
 - A summons adds only the jurors named, and excusing, serving and deferring affect only those named. A deferred juror can be drawn from that date, and only another deferral changes it. No juror is ever lost, and service is final.
 - Only a draw adds a panel, and it adds one. Closing a panel marks it closed for good, and returns everyone who is still on it, and nobody else.
+- A closed panel remembers just who was on it when it closed, and never changes again. `SERVE` on it records those named if it remembers them all and none has served or is on an open panel. Otherwise it's refused for the first who can't be recorded, with the first reason that applies.
+- Only `SERVE` records a juror as serving, and never while they're on another open panel. It's always for a panel that drew them. That last part is proved from the start of term and through an upgrade, but isn't checked again when a saved term is loaded.
+- Upgrading an older term keeps its seed, its log, its jurors, and each panel as it was drawn, open or closed. Working out who was on the closed ones is only tested.
 
 What a clerk is shown
+- A request that's carried out gets `OK`, followed by the jurors that it drew, or by `off-panel` and the panel just when a deferral took a juror off one.
 - `MEMBERS` never shows a juror on two panels, or anyone on a closed one.
 - It shows each juror who is on the panel, once, in the order drawn. That's proved of a new term and after each request, but isn't checked again when a saved term is loaded.
 - `AVAILABLE` gives the number who could be drawn. `JUROR` and `PANEL` give the true state of a juror or a panel, or say that there's no such one. `SEED` gives the term's seed.
@@ -120,11 +124,12 @@ A challenge
 
 - The connection: splitting what arrives into lines, passing each to the proved code, and sending the reply, or `ERR busy` when there's no room.
 - Working out the court's date, on which every deferral depends.
-- The `OK` reply to a request, the words after `ERR` when one is refused, and what `replay` prints.
+- The words after `ERR` when a request is refused, and what `replay` prints.
 - That clerks who act at the same time get what they would in turn.
 - That a term comes back as it was after a restart or an upgrade, and that confirmed requests survive a crash, a power cut or a full disk.
+- Working out from an older term's log who was on each panel when it closed.
 - That each juror is equally likely to be drawn.
-- The largest term, on real sockets. A draw from 100,000 jurors takes about 60 ms, and as long again in a replay, so 1,500 of them replay in over a minute. A full log takes 200 to 500 MB of memory.
+- The largest term, on real sockets. A draw from 100,000 jurors takes about 60 ms, and as long again in a replay, so 1,500 of them replay in over a minute. A full log takes 200 to 550 MB of memory.
 
 Random terms are also compared with a plain model.
 
