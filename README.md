@@ -28,7 +28,8 @@ A request is one line of words, and its reply is `OK …` or `ERR reason …`. A
 | Request | What it does | After `OK` |
 |-|-|-|
 | `SUMMON juror…` | Adds jurors to the pool | |
-| `DRAW panel size` | Opens a panel with a new name | Its jurors, in the order drawn |
+| `DRAW panel size` | Opens a panel with a new name, which begins a trial | Its jurors, in the order drawn |
+| `DRAW panel size FOR other` | Opens a panel in the same trial as the panel `other`, which may have closed | Its jurors, in the order drawn |
 | `EXCUSE panel juror…` | Sends jurors back to the pool | |
 | `DEFER juror yyyy-mm-dd` | Takes a juror off any panel, and out of draws before that date | `off-panel panel`, if it took them off one. Tell that courtroom |
 | `SERVE panel juror…` | Records who was chosen, which finishes their term. The panel may have closed | |
@@ -40,11 +41,13 @@ A request is one line of words, and its reply is `OK …` or `ERR reason …`. A
 | `SEED` | | The term's seed |
 | `LOG` | | A count, and then that many lines |
 
+A *trial* is a group of panels. A juror is *eligible* for it if they're available and none of its panels has ever drawn them, however they left. A trial only draws eligible jurors, and other trials can still draw the rest.
+
 A juror's ID has up to 32 capitals, digits and hyphens. A panel's name has up to 64 letters, digits and `-_.:/`.
 
 | After `ERR` | Meaning |
 |-|-|
-| `too-few n` | The draw was refused, because only n jurors are available |
+| `too-few n` | The draw was refused, because only n jurors are eligible |
 | `already-summoned juror`, `already-served juror`, `no-such-juror juror`, `not-on-panel juror`, `on-panel juror panel`, `panel-exists panel`, `panel-closed panel`, `no-such-panel panel`, `date-past` | The request doesn't fit the pool as it is |
 | `wrong-arguments`, `bad-juror`, `bad-panel`, `bad-size`, `bad-date`, `repeated-juror juror` | The request is malformed |
 | `pool-full` | The term would have over 100,000 jurors |

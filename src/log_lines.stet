@@ -28,6 +28,7 @@ fn format_request(request: Request) -> Text {
   match request {
     :summon(jurors) => "SUMMON{names.listed(jurors)}"
     :draw(panel, size) => "DRAW {panel} {size}"
+    :draw_for(panel, size, other) => "DRAW {panel} {size} FOR {other}"
     :excuse(panel, jurors) => "EXCUSE {panel}{names.listed(jurors)}"
     :defer(juror, date) => "DEFER {juror} {date}"
     :serve(panel, jurors) => "SERVE {panel}{names.listed(jurors)}"
@@ -99,7 +100,7 @@ spec fn request_text_of(request: Request) -> [u8] {
 spec fn verb_of(request: Request) -> [u8] {
   match request {
     :summon(_) => "SUMMON"
-    :draw(_, _) => "DRAW"
+    :draw(_, _) | :draw_for(_, _, _) => "DRAW"
     :excuse(_, _) => "EXCUSE"
     :defer(_, _) => "DEFER"
     :serve(_, _) => "SERVE"
@@ -111,6 +112,7 @@ spec fn arguments_of(request: Request) -> [[u8]] {
   match request {
     :summon(ids) => as_words(ids)
     :draw(panel, size) => [panel.bytes, signed_decimal(size)]
+    :draw_for(panel, size, other) => [panel.bytes, signed_decimal(size), "FOR".bytes, other.bytes]
     :excuse(panel, ids) | :serve(panel, ids) => [panel.bytes] + as_words(ids)
     :defer(id, date) => [id.bytes, time.date_text(date)]
     :close(panel) => [panel.bytes]

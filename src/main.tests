@@ -45,6 +45,12 @@ test "a slip in a command leaves the connection open" {
 
     expect send("office", "DEFER A 2027-02-29") == "ERR bad-date"
     expect send("office", "DRAW = 1") == "ERR bad-panel"
+    expect send("office", "DRAW kim 1 FOR =") == "ERR bad-panel"
+    expect send("office", "DRAW kim 0 FOR lee") == "ERR bad-size"
+    for rest in ["FOR", "for lee", "FOR lee cho"] {
+      expect send("office", "DRAW kim 1 {rest}") == "ERR wrong-arguments"
+    }
+
     expect send("office", " SUMMON  A B\r") == "OK"
   })
 }
@@ -381,6 +387,31 @@ test "when a juror is recorded late and drawn at once, only one of those happens
     })
 
     expect replies is ("OK", "OK E A") | ("ERR on-panel B cho", "OK E B")
+  })
+}
+
+test "a trial's panels share no juror, whichever came first, and other trials can still draw them" {
+  with_server(() => {
+    summon_eight()
+    expect_replies("clerk", [
+      ("DRAW lee 3", "OK G C B"),
+      ("DRAW lee 1 FOR kim", "ERR panel-exists lee"),
+      ("DRAW lee-2 9 FOR lee-2", "ERR no-such-panel lee-2"),
+      ("CLOSE lee", "OK"),
+      ("DRAW lee-2 6 FOR lee", "ERR too-few 5"),
+      ("DRAW lee-2 2 FOR lee", "OK E A"),
+      ("EXCUSE lee-2 E A", "OK"),
+      ("DRAW lee-3 4 FOR lee", "ERR too-few 3"),
+      ("DRAW lee-3 4 FOR lee-2", "ERR too-few 3"),
+      ("DRAW lee-3 3 FOR lee-2", "OK F D H"),
+      ("CLOSE lee-3", "OK"),
+      ("DRAW lee-4 1 FOR lee", "ERR too-few 0"),
+      ("AVAILABLE", "OK 8"),
+    ])
+
+    expect send("clerk", "DRAW cho 8").starts_with("OK")
+    expect logged_requests()[3] == "DRAW lee-2 2 FOR lee = E A"
+    expect replay_log("spring").exit_code == 0
   })
 }
 

@@ -31,6 +31,7 @@ pub fn early_leavers(log: [Entry]) -> Set<(PanelName, JurorId)> {
         leavers.add((name, id))
       }
       :close(name) => closed.add(name)
+      :draw_for(_, _, _) => {}  // These logs have none.
     }
   }
 

@@ -24,7 +24,8 @@ pub fn Juror.is_available(self, today: Date) -> Bool {
 pub data Panel {
   drawn: List<JurorId>,  // the panel as it was drawn, including those who have since left it
   is_open: Bool = true,
-  released: Set<JurorId> = Set(),  // those who were still on it when it closed
+  released: Set<JurorId> = Set(),     // those who were still on it when it closed
+  first_of_trial: PanelName? = none,  // the panel that began its trial, unless this one did
 }
 
 pub type PanelSize = Int where it >= 1
@@ -38,6 +39,12 @@ pub type Pool {
   claim every _, juror in @jurors {
     if juror.place is :on_panel(name) { @panels.get(name) is some(panel) and panel.is_open }
   }
+
+  // So a new panel's name isn't that of any trial.
+  claim every _, panel in @panels {
+    if panel.first_of_trial is some(first) { @panels.has(first) }
+  }
+
   claim every method { @seed == old @seed }
 
   // Nobody is forgotten, service is final, and the way to another panel is through the pool.
@@ -52,10 +59,13 @@ pub type Pool {
     every id, was in old @jurors { (@place_of(id) == :served) == (was.place is :served) }
   }
 
-  // A panel stays as it was drawn, and once it's closed it never changes.
+  // A panel stays as it was drawn and in its trial, and once it's closed it never changes.
   claim every method {
     every name, was in old @panels {
-      @panels.get(name) is some(now) and now.drawn == was.drawn and (was.is_open or now == was)
+      @panels.get(name) is some(now)
+        and now.drawn == was.drawn
+        and now.first_of_trial == was.first_of_trial
+        and (was.is_open or now == was)
     }
   }
 
@@ -100,6 +110,31 @@ spec fn may_move(from: Place, to: Place) -> Bool {
 pub spec fn may_be_drawn(juror: Juror, today: Date) -> Bool {
   is_deferred = juror.deferred_to is some(date) and today < date
   juror.place is not :on_panel(_) and juror.place is not :served and not is_deferred
+}
+
+// A trial goes by the name of the panel that began it.
+pub spec fn Pool.trial_of(self, name: PanelName) -> PanelName {
+  if @panels.get(name) is some(panel) and panel.first_of_trial is some(first) {
+    first
+  } else {
+    name
+  }
+}
+
+// Some panel of the same trial as `other` has drawn this juror, whether or not they're still on it.
+pub spec fn Pool.was_drawn_for(self, id: JurorId, other: PanelName) -> Bool {
+  any name, panel in @panels { @trial_of(name) == @trial_of(other) and panel.drawn.has(id) }
+}
+
+// Who may be drawn for the same trial as the panel `other`, or for a new trial if that's none.
+pub spec fn Pool.is_eligible(self, id: JurorId, other: PanelName?, today: Date) -> Bool {
+  @jurors.get(id) is some(juror)
+    and may_be_drawn(juror, today)
+    and if other is some(name) { not @was_drawn_for(id, name) }
+}
+
+pub spec fn Pool.eligible_count(self, other: PanelName?, today: Date) -> Int {
+  @jurors.keys().count(id => @is_eligible(id, other, today))
 }
 
 // The jurors in `ids` are now at `place`, and nothing else about any juror has changed.
@@ -174,7 +209,10 @@ pub spec fn differs_only_in_released(before: Pool, after: Pool) -> Bool {
     and identical(after.jurors, before.jurors)
     and after.panels.keys() == before.panels.keys()
     and every name, was in before.panels {
-      after.panels.get(name) is some(now) and now.drawn == was.drawn and now.is_open == was.is_open
+      after.panels.get(name) is some(now)
+        and now.drawn == was.drawn
+        and now.is_open == was.is_open
+        and now.first_of_trial == was.first_of_trial
     }
 }
 
@@ -186,7 +224,7 @@ pub fn Pool.panel(self, name: PanelName) -> Panel {
   @panels.get(name) else fail Refusal.no_such_panel(name)
 }
 
-// The jurors that a draw would choose among.
+// The jurors that a draw for a new trial would choose among.
 pub fn Pool.available(self, today: Date) -> List<JurorId> {
   claim result.size == @jurors.values().count(juror => may_be_drawn(juror, today))
   claim every id in result {
@@ -200,6 +238,32 @@ pub fn Pool.available(self, today: Date) -> List<JurorId> {
   claim result.all_distinct(id => id)
 
   @jurors.keys().filter(id => @jurors[id].is_available(today))
+}
+
+// The jurors that a draw for this panel's trial would choose among.
+pub fn Pool.eligible(self, name: PanelName, today: Date) -> List<JurorId> {
+  claim if @panels.has(name) {
+    succeeds and result == @jurors.keys().filter(id => @is_eligible(id, name, today))
+  } else {
+    fails Refusal.no_such_panel(missing) and missing == name
+  }
+
+  first = @first_of_trial(name)
+  var drawn = Set<JurorId>()
+  for other, panel in @panels {
+    if panel.is_in_trial(other, first) { drawn.extend(panel.drawn) }
+  }
+
+  @jurors.keys().filter(id => @jurors[id].is_available(today) and not drawn.has(id))
+}
+
+fn Pool.first_of_trial(self, name: PanelName) -> PanelName {
+  panel = @panels.get(name) else fail Refusal.no_such_panel(name)
+  panel.first_of_trial else name
+}
+
+fn Panel.is_in_trial(self, own_name: PanelName, first: PanelName) -> Bool {
+  (@first_of_trial else own_name) == first
 }
 
 // The jurors who are still on a panel, in the order that they were drawn.
@@ -249,15 +313,24 @@ pub fn Pool.summon(edit self, ids: [JurorId]) {
   for id in ids { @jurors[id] = Juror {} }
 }
 
-// Opens a panel, and returns its members in the order that they were drawn.
-pub fn Pool.draw(edit self, name: PanelName, size: PanelSize, today: Date) -> List<JurorId> {
-  spec available = (old @jurors).values().count(juror => may_be_drawn(juror, today))
+// Opens a panel in the same trial as the panel `other`, or in a new trial if that's none. Returns
+// its members in the order that they were drawn.
+pub fn Pool.draw(
+  edit self,
+  name: PanelName,
+  size: PanelSize,
+  other: PanelName?,
+  today: Date,
+) -> List<JurorId> {
+  spec eligible = (old self).eligible_count(other, today)
 
   // A draw gives exactly the number asked for, or says how many there are and changes nothing.
   claim if (old @panels).has(name) {
-    fails Refusal.panel_exists(_)
-  } else if available < size {
-    fails Refusal.too_few(count) and count == available
+    fails Refusal.panel_exists(taken) and taken == name
+  } else if other is some(asked) and not (old @panels).has(asked) {
+    fails Refusal.no_such_panel(missing) and missing == asked
+  } else if eligible < size {
+    fails Refusal.too_few(count) and count == eligible
   } else {
     succeeds and result.size == size
   }
@@ -267,35 +340,53 @@ pub fn Pool.draw(edit self, name: PanelName, size: PanelSize, today: Date) -> Li
   // Nobody is drawn twice, from another panel, after serving, or before their deferral date.
   claim if succeeds { result.all_distinct(id => id) }
   claim if succeeds {
-    every id in result {
-      (old @jurors).get(id) is some(juror) and may_be_drawn(juror, today)
-    }
+    every id in result { (old self).is_eligible(id, other, today) }
   }
 
   claim if succeeds { only_moved(old @jurors, @jurors, result, :on_panel(name)) }
-  claim if succeeds {
-    only_set(old @panels, @panels, name, Panel { drawn: result, is_open: true })
-  }
-
-  claim if succeeds { @panels.keys() == (old @panels).keys() + [name] }
-  claim if succeeds { (old self).has_lowest_tickets(result, today) }
+  claim if succeeds { only_opened(old self, self, name, other, result) }
+  claim if succeeds { (old self).has_lowest_tickets(result, other, today) }
 
   if @panels.has(name) { fail Refusal.panel_exists(name) }
-  candidates = @available(today)
+  first_of_trial: PanelName? = if other is some(asked) { @first_of_trial(asked) } else { none }
+  candidates = if other is some(asked) { @eligible(asked, today) } else { @available(today) }
   if candidates.size < size { fail Refusal.too_few(candidates.size) }
 
   drawn = lottery.pick(@seed, @panels.size + 1, candidates, size)
   for id in drawn { @jurors[id].place = :on_panel(name) }
-  @panels[name] = Panel { drawn }
+  @panels[name] = Panel { drawn, first_of_trial }
   drawn
 }
 
-// In the term's next draw, these jurors' tickets are in order, and nobody else who may be drawn has
+// There's a new, open panel of these jurors, after the others, and none of those has changed. It's
+// in the same trial as `other`, or begins its own.
+pub spec fn only_opened(
+  before: Pool,
+  after: Pool,
+  name: PanelName,
+  other: PanelName?,
+  drawn: [JurorId],
+) -> Bool {
+  after.panels.get(name) is some(panel)
+    and panel.is_open
+    and panel.drawn == drawn
+    and panel.released.is_empty()
+    and after.trial_of(name) == (if other is some(asked) { before.trial_of(asked) } else { name })
+    and only_set(before.panels, after.panels, name, panel)
+    and after.panels.keys() == before.panels.keys() + [name]
+}
+
+// In the term's next draw, these jurors' tickets are in order, and nobody else who is eligible has
 // a lower one.
-pub spec fn Pool.has_lowest_tickets(self, drawn: [JurorId], today: Date) -> Bool {
+pub spec fn Pool.has_lowest_tickets(
+  self,
+  drawn: [JurorId],
+  other: PanelName?,
+  today: Date,
+) -> Bool {
   draw_number = @panels.size + 1
-  lottery.is_lowest_first(@seed, draw_number, drawn) and every id, juror in @jurors {
-    if may_be_drawn(juror, today) {
+  lottery.is_lowest_first(@seed, draw_number, drawn) and every id, _ in @jurors {
+    if @is_eligible(id, other, today) {
       drawn.has(id) or lottery.is_outranked(@seed, draw_number, id, drawn)
     }
   }
@@ -390,6 +481,7 @@ pub spec fn only_closed(before: Pool, after: Pool, name: PanelName) -> Bool {
   before.panels.get(name) is some(was)
     and after.panels.get(name) is some(now)
     and now.drawn == was.drawn
+    and now.first_of_trial == was.first_of_trial
     and not now.is_open
     and only_set(before.panels, after.panels, name, now)
     and every id: JurorId {

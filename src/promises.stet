@@ -2,7 +2,7 @@
 // to these. They share no code with the rules that they judge, and have the limits written out.
 import time { Date }
 import ./names { JurorId, PanelName, as_words }
-import ./pool { Juror, Panel, Pool, may_be_drawn, only_added, only_closed, only_moved, only_set }
+import ./pool { Juror, Panel, Pool, may_be_drawn, only_added, only_closed, only_moved, only_opened }
 import ./refusal { Refusal }
 import ./spacing { spaced }
 import ./term { Command, Entry, Receipt, Request }
@@ -15,7 +15,7 @@ pub spec fn weight_of(log: [Entry]) -> Int { log.sum(entry => 1 + listed_count(e
 spec fn listed_count(entry: Entry) -> Int {
   match entry.command.request {
     :summon(ids) | :excuse(_, ids) | :serve(_, ids) => ids.size
-    :draw(_, _) => entry.drawn.size
+    :draw(_, _) | :draw_for(_, _, _) => entry.drawn.size
     :defer(_, _) | :close(_) => 0
   }
 }
@@ -31,6 +31,9 @@ pub spec fn is_valid(before: Pool, command: Command) -> Bool {
       and every id in ids { not before.jurors.has(id) }
     :draw(name, size) =>
       not before.panels.has(name) and size <= available_count(before, command.today)
+    :draw_for(name, size, other) => not before.panels.has(name)
+      and before.panels.has(other)
+      and size <= before.eligible_count(other, command.today)
     :excuse(name, ids) => before.has_on_open_panel(name, ids)
     :serve(name, ids) => before.has_on_open_panel(name, ids) or before.may_serve_late(name, ids)
     :defer(id, date) =>
@@ -47,6 +50,13 @@ pub spec fn is_true_reason(before: Pool, command: Command, refusal: Refusal) -> 
     return any at in 0..ids.size {
       before.may_serve_late(name, ids[..at]) and obstacle(before, panel, ids[at]) == refusal
     }
+  }
+
+  if request is :draw_for(name, size, other) {
+    if before.panels.has(name) { return refusal == :panel_exists(name) }
+    if not before.panels.has(other) { return refusal == :no_such_panel(other) }
+    eligible = before.eligible_count(other, command.today)
+    return refusal is :too_few(count) and count == eligible and count < size
   }
 
   match refusal {
@@ -104,13 +114,11 @@ pub spec fn is_outcome(before: Pool, command: Command, drawn: [JurorId], after: 
   after.seed == before.seed and match command.request {
     :summon(ids) => only_jurors_change and only_added(before.jurors, after.jurors, ids)
     :draw(name, size) => drawn.size == size
-      and before.has_lowest_tickets(drawn, command.today)
-      and only_moved(before.jurors, after.jurors, drawn, :on_panel(name))
-      and after.panels.get(name) is some(panel)
-      and panel.is_open
-      and panel.drawn == drawn
-      and only_set(before.panels, after.panels, name, panel)
-      and after.panels.keys() == before.panels.keys() + [name]
+      and is_draw(before, command.today, name, none, drawn, after)
+      and only_opened(before, after, name, none, drawn)
+    :draw_for(name, size, other) => drawn.size == size
+      and is_draw(before, command.today, name, other, drawn, after)
+      and only_opened(before, after, name, other, drawn)
     :excuse(_, ids) => only_jurors_change and only_moved(before.jurors, after.jurors, ids, :in_pool)
     :serve(_, ids) => only_jurors_change and only_moved(before.jurors, after.jurors, ids, :served)
     :defer(deferred, date) => only_jurors_change and every id: JurorId {
@@ -133,4 +141,18 @@ pub spec fn is_outcome(before: Pool, command: Command, drawn: [JurorId], after: 
           }
       }
   }
+}
+
+// The eligible jurors with the lowest tickets are now on this panel, and nobody else has moved.
+spec fn is_draw(
+  before: Pool,
+  today: Date,
+  name: PanelName,
+  other: PanelName?,
+  drawn: [JurorId],
+  after: Pool,
+) -> Bool {
+  (every id in drawn { before.is_eligible(id, other, today) })
+    and before.has_lowest_tickets(drawn, other, today)
+    and only_moved(before.jurors, after.jurors, drawn, :on_panel(name))
 }

@@ -51,6 +51,8 @@ pub fn parse(line: Str, today: Date) -> Message {
   match words {
     ["SUMMON", _, ..] => :request(:summon(parse_jurors(words[1..])))
     ["DRAW", panel, size] => :request(:draw(parse_panel(panel), parse_size(size)))
+    ["DRAW", panel, size, "FOR", other] =>
+      :request(:draw_for(parse_panel(panel), parse_size(size), parse_panel(other)))
     ["EXCUSE", panel, _, ..] => :request(:excuse(parse_panel(panel), parse_jurors(words[2..])))
     ["DEFER", id, date] => :request(:defer(parse_juror(id), parse_date(date)))
     ["SERVE", panel, _, ..] => :request(:serve(parse_panel(panel), parse_jurors(words[2..])))
@@ -74,6 +76,12 @@ pub spec fn asks_for(words: [[u8]], request: Request) -> Bool {
       and words[0] == "DRAW"
       and words[1] == panel
       and words[2].parse_digits(10) == size
+    :draw_for(panel, size, other) => words.size == 5
+      and words[0] == "DRAW"
+      and words[1] == panel
+      and words[2].parse_digits(10) == size
+      and words[3] == "FOR"
+      and words[4] == other
     :excuse(panel, ids) =>
       words.size > 2 and words[0] == "EXCUSE" and words[1] == panel and lists(words[2..], ids)
     :defer(id, date) => words.size == 3

@@ -18,6 +18,7 @@ pub type Request =
   | defer(juror: JurorId, date: Date)
   | serve(panel: PanelName, jurors: List<JurorId>)
   | close(panel: PanelName)
+  | draw_for(panel: PanelName, size: PanelSize, other: PanelName)
 
 // A request with the court's date when it was read. The rules never read the clock, so a command
 // gives the same result whenever it's run again.
@@ -45,7 +46,7 @@ pub fn Receipt.line(self) -> Text {
 fn Entry.weight(self) -> Int {
   listed = match @command.request {
     :summon(jurors) | :excuse(_, jurors) | :serve(_, jurors) => jurors.size
-    :draw(_, _) => @drawn.size
+    :draw(_, _) | :draw_for(_, _, _) => @drawn.size
     :defer(_, _) | :close(_) => 0
   }
 
@@ -114,7 +115,7 @@ pub fn Term.execute(edit self, command: Command) -> Receipt {
     }
   }
 
-  claim if succeeds and command.request is :draw(_, size) {
+  claim if succeeds and command.request is :draw(_, size) | :draw_for(_, size, _) {
     result.drawn.size == size and result.drawn.all_distinct(id => id)
   }
 
@@ -135,7 +136,8 @@ pub fn Term.execute(edit self, command: Command) -> Receipt {
   var receipt = Receipt {}
   match command.request {
     :summon(jurors) => @pool.summon(jurors)
-    :draw(panel, size) => receipt.drawn = @pool.draw(panel, size, command.today)
+    :draw(panel, size) => receipt.drawn = @pool.draw(panel, size, none, command.today)
+    :draw_for(panel, size, other) => receipt.drawn = @pool.draw(panel, size, other, command.today)
     :excuse(panel, jurors) => @pool.excuse(panel, jurors)
     :defer(juror, date) => receipt.off_panel = @pool.defer(juror, date, command.today)
     :serve(panel, jurors) => @pool.serve(panel, jurors)

@@ -11,6 +11,8 @@ type Model {
   open_panels: Map<PanelName, List<JurorId>> = Map(),
   closed_panels: Map<PanelName, List<JurorId>> = Map(),  // as they were when they closed
   used_names: List<PanelName> = [],
+  trials: List<List<PanelName>> = [],
+  ever_drawn: Map<PanelName, List<JurorId>> = Map(),
 }
 
 fn Model.available(self, today: Date) -> List<JurorId> {
@@ -18,6 +20,39 @@ fn Model.available(self, today: Date) -> List<JurorId> {
     is_deferred = @deferrals.get(id) is some(date) and today < date
     not is_deferred and not @served.has(id) and not @open_panels.any((_, ids) => ids.has(id))
   })
+}
+
+fn Model.trial(self, name: PanelName) -> List<PanelName> {
+  @trials.first_where(panels => panels.has(name)) else []
+}
+
+fn Model.eligible(self, name: PanelName, today: Date) -> List<JurorId> {
+  @available(today).filter(id => not @trial(name).any(panel => @ever_drawn[panel].has(id)))
+}
+
+fn Model.draw(edit self, name: PanelName, count: Int, today: Date) -> List<JurorId> {
+  ranked = @eligible(name, today).sorted_by(id => sha256.sha256("spring {@used_names.size} {id}"))
+  @open_panels[name].extend(ranked[..count])
+  @ever_drawn[name].extend(ranked[..count])
+  ranked[..count]
+}
+
+fn Model.open(edit self, name: PanelName) {
+  @used_names.push(name)
+  @open_panels[name] = []
+  @ever_drawn[name] = []
+}
+
+// Why this can't be carried out, if it's a draw.
+fn Model.draw_refusal(self, request: Request, today: Date) -> Refusal? {
+  match request {
+    :draw(name, _) | :draw_for(name, _, _) if @used_names.has(name) => :panel_exists(name)
+    :draw(_, size) if @available(today).size < size => :too_few(@available(today).size)
+    :draw_for(_, _, other) if not @used_names.has(other) => :no_such_panel(other)
+    :draw_for(_, size, other) if @eligible(other, today).size < size =>
+      :too_few(@eligible(other, today).size)
+    else => none
+  }
 }
 
 // Why these jurors can't be recorded as serving for a panel that has closed.
@@ -35,6 +70,8 @@ fn Model.late_refusal(self, name: PanelName, ids: [JurorId]) -> Refusal? {
 
 // Returns none for a refusal.
 fn Model.execute(edit self, request: Request, today: Date) -> Receipt? {
+  if @draw_refusal(request, today) is not none { return none }
+
   var receipt = Receipt {}
   match request {
     :summon(ids) => {
@@ -42,11 +79,17 @@ fn Model.execute(edit self, request: Request, today: Date) -> Receipt? {
       @summoned.extend(ids)
     }
     :draw(name, size) => {
-      if @used_names.has(name) or @available(today).size < size { return none }
-      @used_names.push(name)
-      ranked = @available(today).sorted_by(id => sha256.sha256("spring {@used_names.size} {id}"))
-      @open_panels[name] = ranked[..size]
-      receipt.drawn = ranked[..size]
+      @open(name)
+      @trials.push([name])
+      receipt.drawn = @draw(name, size, today)
+    }
+    :draw_for(name, size, other) => {
+      @open(name)
+      for edit panels in @trials {
+        if panels.has(other) { panels.push(name) }
+      }
+
+      receipt.drawn = @draw(name, size, today)
     }
     :serve(name, ids) if @closed_panels.has(name) => {
       if @late_refusal(name, ids) is not none { return none }
@@ -80,8 +123,8 @@ fn any_jurors() -> List<JurorId> {
   Set.of(List.filled_by(1 + Sim.below(2), _ => any_juror())).keys()
 }
 
-// It names one of the latest panels, or the next.
-fn any_request(panel_count: Size) -> Request {
+// A request that every build has had. It names one of the latest panels, or the next.
+fn any_old_request(panel_count: Size) -> Request {
   panel = PanelName("room-{panel_count - Sim.below(3)}")
   match Sim.below(7) {
     0 => :summon(any_jurors())
@@ -90,6 +133,15 @@ fn any_request(panel_count: Size) -> Request {
     4 => :defer(any_juror(), any_date())
     5 => :serve(panel, any_jurors())
     else => :close(panel)
+  }
+}
+
+fn any_request(panel_count: Size) -> Request {
+  panel = PanelName("room-{panel_count - Sim.below(3)}")
+  other = PanelName("room-{panel_count - Sim.below(5)}")
+  match Sim.below(6) {
+    0 => :draw_for(panel, PanelSize(1 + Sim.below(2)), other)
+    else => any_old_request(panel_count)
   }
 }
 
@@ -108,12 +160,12 @@ fn whole_log(term: Term) -> Text {
 test "a term agrees with the model, is the same after it's saved, and replays from its log" {
   simulate(() => {
     var term = Term("spring"), model = Model {}
-    for _ in 0..120 {
+    for _ in 0..180 {
       (today, request) = (any_date(), any_request(model.used_names.size))
       before = term
       receipt: Receipt? = term.execute(Command { today, request }) catch refusal {
         expect term == before
-        if refusal is :too_few(available) { expect available == model.available(today).size }
+        if model.draw_refusal(request, today) is some(expected) { expect refusal == expected }
         if request is :serve(name, ids) and model.closed_panels.has(name) {
           expect refusal == model.late_refusal(name, ids)
         }
@@ -126,6 +178,8 @@ test "a term agrees with the model, is the same after it's saved, and replays fr
       for name in model.used_names {
         expect term.pool.panel(name).is_open == model.open_panels.has(name)
         expect term.pool.members(name) == (model.open_panels.get(name) else [])
+        expect term.pool.panel(name).drawn == model.ever_drawn[name]
+        expect term.pool.eligible(name, today) == model.eligible(name, today)
       }
     }
 
@@ -166,7 +220,7 @@ test "a term that the old build saved loads as if this build had made it" {
   simulate(() => {
     var term = Term("spring")
     for _ in 0..120 {
-      request = any_request(term.pool.panels.size)
+      request = any_old_request(term.pool.panels.size)
 
       // The old build refused this.
       if request is :serve(name, _) and term.pool.panels.get(name)?.is_open == false { continue }
