@@ -37,7 +37,9 @@ A request is one line of words, and its reply is `OK …` or `ERR reason …`. A
 | `PANEL panel` | | `open` or `closed`, and its jurors as drawn |
 | `MEMBERS panel` | | The jurors who are still on it |
 | `JUROR juror` | | `available`, `deferred date`, `on-panel panel` or `served` |
-| `AVAILABLE` | | How many could be drawn now |
+| `TRIAL panel` | | The panels of its trial, in the order opened |
+| `AVAILABLE` | | How many could be drawn now for a new trial |
+| `AVAILABLE panel` | | How many are now eligible for its trial |
 | `SEED` | | The term's seed |
 | `LOG` | | A count, and then that many lines |
 

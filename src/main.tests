@@ -47,6 +47,12 @@ test "a slip in a command leaves the connection open" {
     expect send("office", "DRAW = 1") == "ERR bad-panel"
     expect send("office", "DRAW kim 1 FOR =") == "ERR bad-panel"
     expect send("office", "DRAW kim 0 FOR lee") == "ERR bad-size"
+    for verb in ["AVAILABLE", "TRIAL"] {
+      expect send("office", "{verb} =") == "ERR bad-panel"
+      expect send("office", "{verb} lee cho") == "ERR wrong-arguments"
+    }
+
+    expect send("office", "TRIAL") == "ERR wrong-arguments"
     for rest in ["FOR", "for lee", "FOR lee cho"] {
       expect send("office", "DRAW kim 1 {rest}") == "ERR wrong-arguments"
     }
@@ -412,6 +418,31 @@ test "a trial's panels share no juror, whichever came first, and other trials ca
     expect send("clerk", "DRAW cho 8").starts_with("OK")
     expect logged_requests()[3] == "DRAW lee-2 2 FOR lee = E A"
     expect replay_log("spring").exit_code == 0
+  })
+}
+
+test "any of a trial's panels gives them all in the order opened, and how many are eligible today" {
+  with_server(() => {
+    set_clock("2027-03-01T09:00:00-06:00")
+    summon_eight()
+    expect_replies("clerk", [
+      ("DRAW lee 3", "OK G C B"),
+      ("DRAW cho 1", "OK E"),
+      ("DRAW retrial 1 FOR lee", "OK A"),
+      ("DRAW FOR 1 FOR retrial", "OK F"),
+      ("CLOSE lee", "OK"),
+      ("DEFER H 2027-03-02", "OK"),
+      ("TRIAL cho", "OK cho"),
+      ("AVAILABLE cho", "OK 4"),
+    ])
+
+    name = each("lee", "retrial", "FOR")
+    expect send("clerk", "TRIAL {name}") == "OK lee retrial FOR"
+    expect send("clerk", "AVAILABLE {name}") == "OK 1"
+
+    set_clock("2027-03-02T09:00:00-06:00")
+    expect send("later", "SUMMON I") == "OK"
+    expect send("later", "AVAILABLE {name}") == "OK 3"
   })
 }
 

@@ -24,6 +24,15 @@ pub fn listed(ids: [JurorId]) -> Text {
 
 pub spec fn as_words(ids: [JurorId]) -> [[u8]] { ids.map(id => id.bytes) }
 
+// Writes panels' names in the same way.
+pub fn listed_panels(panels: [PanelName]) -> Text {
+  claim result.bytes == spaced(panels.map(name => name.bytes))
+
+  var text = ""
+  for name in panels { text.add(" {name}") }
+  text
+}
+
 fn is_juror_id(text: Str) -> Bool {
   1 <= text.size <= 32 and text.bytes.all(c => c is 'A'..='Z' | '0'..='9' | '-')
 }

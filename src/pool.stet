@@ -248,22 +248,26 @@ pub fn Pool.eligible(self, name: PanelName, today: Date) -> List<JurorId> {
     fails Refusal.no_such_panel(missing) and missing == name
   }
 
-  first = @first_of_trial(name)
   var drawn = Set<JurorId>()
-  for other, panel in @panels {
-    if panel.is_in_trial(other, first) { drawn.extend(panel.drawn) }
+  for other in @trial(name) { drawn.extend(@panels[other].drawn) }
+  @jurors.keys().filter(id => @jurors[id].is_available(today) and not drawn.has(id))
+}
+
+// The names of all the panels of this panel's trial, in the order that they were opened.
+pub fn Pool.trial(self, name: PanelName) -> List<PanelName> {
+  claim if @panels.has(name) {
+    succeeds and result == @panels.keys().filter(other => @trial_of(other) == @trial_of(name))
+  } else {
+    fails Refusal.no_such_panel(missing) and missing == name
   }
 
-  @jurors.keys().filter(id => @jurors[id].is_available(today) and not drawn.has(id))
+  first = @first_of_trial(name)
+  @panels.keys().filter(other => (@panels[other].first_of_trial else other) == first)
 }
 
 fn Pool.first_of_trial(self, name: PanelName) -> PanelName {
   panel = @panels.get(name) else fail Refusal.no_such_panel(name)
   panel.first_of_trial else name
-}
-
-fn Panel.is_in_trial(self, own_name: PanelName, first: PanelName) -> Bool {
-  (@first_of_trial else own_name) == first
 }
 
 // The jurors who are still on a panel, in the order that they were drawn.

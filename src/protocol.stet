@@ -59,9 +59,11 @@ pub fn parse(line: Str, today: Date) -> Message {
     ["CLOSE", panel] => :request(:close(parse_panel(panel)))
     ["SEED"] => :query(:seed)
     ["AVAILABLE"] => :query(:available(today))
+    ["AVAILABLE", panel] => :query(:eligible(parse_panel(panel), today))
     ["JUROR", id] => :query(:juror(parse_juror(id), today))
     ["PANEL", panel] => :query(:panel(parse_panel(panel)))
     ["MEMBERS", panel] => :query(:members(parse_panel(panel)))
+    ["TRIAL", panel] => :query(:trial(parse_panel(panel)))
     ["LOG"] => :query(:log)
     [word, ..] if is_command(word) => fail Malformed.wrong_arguments
     else => fail Malformed.unknown_command
@@ -99,9 +101,12 @@ spec fn asks_about(words: [[u8]], today: Date, query: Query) -> Bool {
   match query {
     :seed => words.size == 1 and words[0] == "SEED"
     :available(day) => words.size == 1 and words[0] == "AVAILABLE" and day == today
+    :eligible(name, day) =>
+      words.size == 2 and words[0] == "AVAILABLE" and words[1] == name and day == today
     :juror(id, day) => words.size == 2 and words[0] == "JUROR" and words[1] == id and day == today
     :panel(name) => words.size == 2 and words[0] == "PANEL" and words[1] == name
     :members(name) => words.size == 2 and words[0] == "MEMBERS" and words[1] == name
+    :trial(name) => words.size == 2 and words[0] == "TRIAL" and words[1] == name
     :log => words.size == 1 and words[0] == "LOG"
     :log_entries(_, _) => false  // Only the server asks for these, so they're always in range.
   }
@@ -120,7 +125,7 @@ pub spec fn lists(words: [[u8]], ids: [JurorId]) -> Bool {
 
 fn is_command(word: Str) -> Bool {
   word is "SUMMON" | "DRAW" | "EXCUSE" | "DEFER" | "SERVE" | "CLOSE" | "SEED" | "AVAILABLE"
-    | "JUROR" | "PANEL" | "MEMBERS" | "LOG"
+    | "JUROR" | "PANEL" | "MEMBERS" | "TRIAL" | "LOG"
 }
 
 fn parse_panel(word: Str) -> PanelName { PanelName.of(word) else fail Malformed.bad_panel }

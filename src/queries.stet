@@ -13,9 +13,11 @@ const log_part_size = 64 << 10
 pub type Query =
   | seed
   | available(today: Date)
+  | eligible(panel: PanelName, today: Date)
   | juror(id: JurorId, today: Date)
   | panel(PanelName)
   | members(PanelName)
+  | trial(PanelName)
   | log
   | log_entries(from: Size, to: Size)
 
@@ -33,6 +35,14 @@ pub fn answer(term: Term, query: Query) -> Reply {
   claim if query is :available(today) {
     result.text.bytes
       == "OK ".bytes + signed_decimal(promises.available_count(term.pool, today)) + "\n"
+  }
+
+  claim if query is :eligible(name, today) and term.pool.panels.has(name) {
+    result.text.bytes == "OK ".bytes + signed_decimal(term.pool.eligible_count(name, today)) + "\n"
+  }
+
+  claim if query is :trial(name) and term.pool.trial(name) returns panels {
+    result.text.bytes == "OK".bytes + spaced(panels.map(panel => panel.bytes)) + "\n"
   }
 
   claim if query is :members(name) and term.pool.members(name) returns members {
@@ -55,7 +65,8 @@ pub fn answer(term: Term, query: Query) -> Reply {
     result.text.bytes == "ERR no-such-juror ".bytes + id.bytes + "\n"
   }
 
-  claim if query is :panel(name) | :members(name) and not term.pool.panels.has(name) {
+  claim if query is :panel(name) | :members(name) | :eligible(name, _) | :trial(name)
+      and not term.pool.panels.has(name) {
     result.text.bytes == "ERR no-such-panel ".bytes + name.bytes + "\n"
   }
 
@@ -91,9 +102,11 @@ fn look_up(term: Term, query: Query) -> Reply {
   text: Text = match query {
     :seed => "OK {term.pool.seed}\n"
     :available(today) => "OK {term.pool.available(today).size}\n"
+    :eligible(name, today) => "OK {term.pool.eligible(name, today).size}\n"
     :juror(id, today) => "OK {describe_juror(term.pool.juror(id), today)}\n"
     :panel(name) => "OK {describe_panel(term.pool.panel(name))}\n"
     :members(name) => "OK{names.listed(term.pool.members(name))}\n"
+    :trial(name) => "OK{names.listed_panels(term.pool.trial(name))}\n"
     :log => return Reply { text: "OK {term.log.size}\n", rest: log_query(0, term.log.size) }
     :log_entries(from, to) => return log_part(term.log, from, to)
   }

@@ -180,6 +180,7 @@ test "a term agrees with the model, is the same after it's saved, and replays fr
         expect term.pool.members(name) == (model.open_panels.get(name) else [])
         expect term.pool.panel(name).drawn == model.ever_drawn[name]
         expect term.pool.eligible(name, today) == model.eligible(name, today)
+        expect term.pool.trial(name) == model.trial(name)
       }
     }
 
