@@ -30,6 +30,7 @@ A request is one line of words, and its reply is `OK …` or `ERR reason …`. A
 | `SUMMON juror…` | Adds jurors to the pool | |
 | `DRAW panel size` | Opens a panel with a new name, which begins a trial | Its jurors, in the order drawn |
 | `DRAW panel size FOR other` | Opens a panel in the same trial as the panel `other`, which may have closed | Its jurors, in the order drawn |
+| `EXTEND panel total` | Draws onto an open panel until `total` have been drawn for it, counting those who have left | The new jurors, in the order drawn |
 | `EXCUSE panel juror…` | Sends jurors back to the pool | |
 | `DEFER juror yyyy-mm-dd` | Takes a juror off any panel, and out of draws before that date | `off-panel panel`, if it took them off one. Tell that courtroom |
 | `SERVE panel juror…` | Records who was chosen, which finishes their term. The panel may have closed | |
@@ -50,6 +51,7 @@ A juror's ID has up to 32 capitals, digits and hyphens. A panel's name has up to
 | After `ERR` | Meaning |
 |-|-|
 | `too-few n` | The draw was refused, because only n jurors are eligible |
+| `already-drawn n` | n jurors have been drawn for the panel, and the total isn't above that |
 | `already-summoned juror`, `already-served juror`, `no-such-juror juror`, `not-on-panel juror`, `on-panel juror panel`, `panel-exists panel`, `panel-closed panel`, `no-such-panel panel`, `date-past` | The request doesn't fit the pool as it is |
 | `wrong-arguments`, `bad-juror`, `bad-panel`, `bad-size`, `bad-date`, `repeated-juror juror` | The request is malformed |
 | `pool-full` | The term would have over 100,000 jurors |
@@ -57,7 +59,7 @@ A juror's ID has up to 32 capitals, digits and hyphens. A panel's name has up to
 | `unknown-command`, `line-too-long`, `busy`, `down` | The line is blank or isn't a command, it's over 64 KB, the server has no room for the connection, or it can't save. The connection is closed |
 | `unconfirmed` | The request may or may not have been saved. The connection is closed |
 
-Apart from `unconfirmed`, an `ERR` means that nothing changed. A line that gets no reply may or may not have been carried out. If a `DRAW` gets `unconfirmed` or no reply, send it again with the same name. It can't draw a second panel, and if it gets `panel-exists`, `PANEL` shows the first.
+Apart from `unconfirmed`, an `ERR` means that nothing changed. A line that gets no reply may or may not have been carried out. If a `DRAW` gets `unconfirmed` or no reply, send it again with the same name. It can't draw a second panel, and if it gets `panel-exists`, `PANEL` shows the first. An `EXTEND` can be sent again with the same total, and if it gets `already-drawn`, `PANEL` shows who was added.
 
 ## When a jury wasn't recorded
 

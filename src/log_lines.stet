@@ -1,5 +1,5 @@
 // The log as text. Each line has an entry's number, its date and its request, and a draw's line
-// goes on to give the panel:
+// goes on to give the jurors that it drew:
 //
 //     2 2027-03-01 DRAW lee 3 = G C B
 part proofs/log_lines
@@ -29,6 +29,7 @@ fn format_request(request: Request) -> Text {
     :summon(jurors) => "SUMMON{names.listed(jurors)}"
     :draw(panel, size) => "DRAW {panel} {size}"
     :draw_for(panel, size, other) => "DRAW {panel} {size} FOR {other}"
+    :extend(panel, total) => "EXTEND {panel} {total}"
     :excuse(panel, jurors) => "EXCUSE {panel}{names.listed(jurors)}"
     :defer(juror, date) => "DEFER {juror} {date}"
     :serve(panel, jurors) => "SERVE {panel}{names.listed(jurors)}"
@@ -101,6 +102,7 @@ spec fn verb_of(request: Request) -> [u8] {
   match request {
     :summon(_) => "SUMMON"
     :draw(_, _) | :draw_for(_, _, _) => "DRAW"
+    :extend(_, _) => "EXTEND"
     :excuse(_, _) => "EXCUSE"
     :defer(_, _) => "DEFER"
     :serve(_, _) => "SERVE"
@@ -111,7 +113,7 @@ spec fn verb_of(request: Request) -> [u8] {
 spec fn arguments_of(request: Request) -> [[u8]] {
   match request {
     :summon(ids) => as_words(ids)
-    :draw(panel, size) => [panel.bytes, signed_decimal(size)]
+    :draw(panel, size) | :extend(panel, size) => [panel.bytes, signed_decimal(size)]
     :draw_for(panel, size, other) => [panel.bytes, signed_decimal(size), "FOR".bytes, other.bytes]
     :excuse(panel, ids) | :serve(panel, ids) => [panel.bytes] + as_words(ids)
     :defer(id, date) => [id.bytes, time.date_text(date)]

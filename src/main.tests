@@ -41,6 +41,7 @@ test "a slip in a command leaves the connection open" {
     expect send("office", "SUMMON A B A") == "ERR repeated-juror A"
     for size in ["0", "-1", "x", "9223372036854775808"] {
       expect send("office", "DRAW lee {size}") == "ERR bad-size"
+      expect send("office", "EXTEND lee {size}") == "ERR bad-size"
     }
 
     expect send("office", "DEFER A 2027-02-29") == "ERR bad-date"
@@ -52,6 +53,8 @@ test "a slip in a command leaves the connection open" {
       expect send("office", "{verb} lee cho") == "ERR wrong-arguments"
     }
 
+    expect send("office", "EXTEND = 1") == "ERR bad-panel"
+    expect send("office", "EXTEND lee") == "ERR wrong-arguments"
     expect send("office", "TRIAL") == "ERR wrong-arguments"
     for rest in ["FOR", "for lee", "FOR lee cho"] {
       expect send("office", "DRAW kim 1 {rest}") == "ERR wrong-arguments"
@@ -443,6 +446,89 @@ test "any of a trial's panels gives them all in the order opened, and how many a
     set_clock("2027-03-02T09:00:00-06:00")
     expect send("later", "SUMMON I") == "OK"
     expect send("later", "AVAILABLE {name}") == "OK 3"
+  })
+}
+
+test "a panel is topped up, and its trial goes on with new panels, without anyone who has left" {
+  with_server(() => {
+    set_clock("2027-03-01T09:00:00-06:00")
+
+    // K's ticket for the second draw is lower than A's.
+    expect_replies("clerk", [
+      ("SUMMON A B C D E F G H I J K L", "OK"),
+      ("DRAW lee 4", "OK G K C I"),
+      ("EXCUSE lee K C", "OK"),
+      ("SERVE lee G", "OK"),
+      ("AVAILABLE", "OK 10"),
+      ("AVAILABLE lee", "OK 8"),
+      ("EXTEND lee 13", "ERR too-few 8"),
+      ("EXTEND lee 9", "OK E B J L A"),
+      ("PANEL lee", "OK open G K C I E B J L A"),
+      ("MEMBERS lee", "OK I E B J L A"),
+    ])
+
+    // Refusals aren't numbered, so cho is the third draw.
+    expect_replies("clerk", [
+      ("EXTEND lee 9", "ERR already-drawn 9"),
+      ("EXTEND lee 2", "ERR already-drawn 9"),
+      ("EXTEND lee 0", "ERR bad-size"),
+      ("EXTEND lee 9223372036854775807", "ERR too-few 3"),
+      ("EXTEND kim 3", "ERR no-such-panel kim"),
+      ("AVAILABLE kim", "ERR no-such-panel kim"),
+      ("TRIAL kim", "ERR no-such-panel kim"),
+      ("DRAW kim 1 WITH lee", "ERR wrong-arguments"),
+      ("DRAW cho 2", "OK C F"),
+    ])
+
+    // A deferral that's canceled doesn't bring a juror back to the trial.
+    expect_replies("clerk", [
+      ("DEFER E 2099-01-01", "OK off-panel lee"),
+      ("DEFER E 2027-03-01", "OK"),
+      ("JUROR E", "OK available"),
+      ("AVAILABLE lee", "OK 2"),
+      ("DEFER D 2099-01-01", "OK"),
+      ("EXTEND lee 11", "ERR too-few 1"),
+      ("CLOSE lee", "OK"),
+      ("EXTEND lee 9", "ERR panel-closed lee"),
+      ("SERVE lee B", "OK"),
+    ])
+
+    if each(false, true) { send_sigterm() } else { power_loss() }
+    start([])
+    expect_replies("after", [
+      ("DRAW cho 1 FOR kim", "ERR panel-exists cho"),
+      ("DRAW lee-2 1 FOR kim", "ERR no-such-panel kim"),
+      ("DRAW lee-2 2 FOR lee", "ERR too-few 1"),
+      ("DRAW lee-2 1 FOR lee", "OK H"),
+      ("CLOSE cho", "OK"),
+      ("EXCUSE lee-2 H", "OK"),
+      ("DRAW lee-3 1 FOR lee-2", "OK F"),
+      ("EXCUSE lee-3 F", "OK"),
+      ("EXTEND lee-2 2", "ERR too-few 0"),
+      ("TRIAL lee-2", "OK lee lee-2 lee-3"),
+      ("TRIAL cho", "OK cho"),
+      ("DRAW kim 3", "OK F C L"),
+    ])
+
+    log = "{send("auditor", "LOG")}\n"
+    expect log.lines()[0] == "OK 17"
+    expect log.lines()[5] == "5 2027-03-01 EXTEND lee 9 = E B J L A"
+    expect log.lines()[12] == "12 2027-03-01 DRAW lee-2 1 FOR lee = H"
+    expect replay_log("spring").stdout.lines() == [
+      "lee G K C I E B J L A",
+      "cho C F",
+      "lee-2 H",
+      "lee-3 F",
+      "kim F C L",
+      "MATCH: 5 panels from 17 requests",
+    ]
+
+    for (before, after, entry) in [("= E B J L A", "= E B J L K", 5), (" FOR lee =", " =", 12)] {
+      write_file("term.log", log.replace(before, after))
+      outcome = run_command("replay --seed spring term.log")
+      expect outcome.exit_code == 1
+      expect outcome.stdout.starts_with("MISMATCH: entry {entry} doesn't match")
+    }
   })
 }
 

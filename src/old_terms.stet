@@ -12,6 +12,7 @@ pub type TermV1 {
   pub readonly log_weight: Int = 0,
 }
   claim @log_weight == promises.weight_of(@log)
+  claim @pool.extension_count == @log.count(entry => entry.command.request is :extend(_, _))
 
 pub TermV1 is Bytes
 
@@ -31,7 +32,7 @@ pub fn early_leavers(log: [Entry]) -> Set<(PanelName, JurorId)> {
         leavers.add((name, id))
       }
       :close(name) => closed.add(name)
-      :draw_for(_, _, _) => {}  // These logs have none.
+      :draw_for(_, _, _) | :extend(_, _) => {}  // These logs have none.
     }
   }
 

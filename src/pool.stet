@@ -22,7 +22,7 @@ pub fn Juror.is_available(self, today: Date) -> Bool {
 }
 
 pub data Panel {
-  drawn: List<JurorId>,  // the panel as it was drawn, including those who have since left it
+  drawn: List<JurorId>,  // all who were drawn for it, in order, even if they've since left it
   is_open: Bool = true,
   released: Set<JurorId> = Set(),     // those who were still on it when it closed
   first_of_trial: PanelName? = none,  // the panel that began its trial, unless this one did
@@ -34,6 +34,7 @@ pub type Pool {
   pub readonly seed: Seed,
   pub readonly jurors: Map<JurorId, Juror> = Map(),
   pub readonly panels: Map<PanelName, Panel> = Map(),
+  pub readonly extension_count: Size = 0,  // the draws that added to a panel that was already open
 }
   // Nobody is left waiting on a panel that has closed.
   claim every _, juror in @jurors {
@@ -59,19 +60,22 @@ pub type Pool {
     every id, was in old @jurors { (@place_of(id) == :served) == (was.place is :served) }
   }
 
-  // A panel stays as it was drawn and in its trial, and once it's closed it never changes.
+  // A panel stays in its trial and keeps its jurors in order, and once it's closed it never
+  // changes.
   claim every method {
     every name, was in old @panels {
       @panels.get(name) is some(now)
-        and now.drawn == was.drawn
+        and now.drawn.size >= was.drawn.size
+        and now.drawn[..was.drawn.size] == was.drawn
         and now.first_of_trial == was.first_of_trial
         and (was.is_open or now == was)
     }
   }
 
-  // The number of panels decides the next draw, so only a draw may add one.
+  // The numbers of panels and extensions decide the next draw, so only a draw may add one.
   claim every method except [draw] { @panels.keys() == (old @panels).keys() }
-  claim every method except [draw, close] { identical(@panels, old @panels) }
+  claim every method except [extend] { @extension_count == old @extension_count }
+  claim every method except [draw, extend, close] { identical(@panels, old @panels) }
   claim every method except [summon] { @jurors.keys() == (old @jurors).keys() }
 
   // No other request ends a deferral early.
@@ -183,6 +187,7 @@ pub Pool is Bytes
 
 pub fn Pool.new(seed: Seed) -> Pool {
   claim result.seed == seed and result.jurors.is_empty() and result.panels.is_empty()
+  claim result.draw_count() == 0
   claim result.panels_match_places()
 
   Pool { seed }
@@ -207,6 +212,7 @@ pub fn with_released(saved: Pool, early_leavers: Set<(PanelName, JurorId)>) -> P
 pub spec fn differs_only_in_released(before: Pool, after: Pool) -> Bool {
   after.seed == before.seed
     and identical(after.jurors, before.jurors)
+    and after.extension_count == before.extension_count
     and after.panels.keys() == before.panels.keys()
     and every name, was in before.panels {
       after.panels.get(name) is some(now)
@@ -354,12 +360,64 @@ pub fn Pool.draw(
   if @panels.has(name) { fail Refusal.panel_exists(name) }
   first_of_trial: PanelName? = if other is some(asked) { @first_of_trial(asked) } else { none }
   candidates = if other is some(asked) { @eligible(asked, today) } else { @available(today) }
-  if candidates.size < size { fail Refusal.too_few(candidates.size) }
-
-  drawn = lottery.pick(@seed, @panels.size + 1, candidates, size)
+  drawn = @pick(candidates, size)
   for id in drawn { @jurors[id].place = :on_panel(name) }
   @panels[name] = Panel { drawn, first_of_trial }
   drawn
+}
+
+// Draws more jurors onto an open panel, until `total` have been drawn for it. Returns the new ones
+// in the order that they were drawn.
+pub fn Pool.extend(edit self, name: PanelName, total: PanelSize, today: Date) -> List<JurorId> {
+  spec eligible = (old self).eligible_count(name, today)
+
+  // It gives exactly the number needed, or the first reason that applies and changes nothing.
+  claim match (old @panels).get(name) {
+    none => fails Refusal.no_such_panel(missing) and missing == name
+    some(was) if not was.is_open => fails Refusal.panel_closed(closed) and closed == name
+    some(was) if total <= was.drawn.size =>
+      fails Refusal.already_drawn(count) and count == was.drawn.size
+    some(was) if was.drawn.size + eligible < total =>
+      fails Refusal.too_few(count) and count == eligible
+    some(was) => succeeds and was.drawn.size + result.size == total
+  }
+
+  claim if fails { identical(self, old self) }
+  claim if succeeds { result.all_distinct(id => id) }
+  claim if succeeds {
+    every id in result { (old self).is_eligible(id, name, today) }
+  }
+
+  claim if succeeds { only_moved(old @jurors, @jurors, result, :on_panel(name)) }
+  claim if succeeds { only_extended(old self, self, name, result) }
+  claim if succeeds { @extension_count == old @extension_count + 1 }
+  claim if succeeds { (old self).has_lowest_tickets(result, name, today) }
+
+  @check_open(name)
+  so_far = @panels[name].drawn.size
+  if total <= so_far { fail Refusal.already_drawn(so_far) }
+
+  drawn = @pick(@eligible(name, today), total - so_far)
+  for id in drawn { @jurors[id].place = :on_panel(name) }
+  @panels[name].drawn.extend(drawn)
+  @extension_count += 1
+  drawn
+}
+
+// Those whom the term's next draw would take.
+fn Pool.pick(self, candidates: [JurorId], count: PanelSize) -> List<JurorId> {
+  if candidates.size < count { fail Refusal.too_few(candidates.size) }
+  lottery.pick(@seed, @panels.size + @extension_count + 1, candidates, count)
+}
+
+// These jurors now follow the panel's earlier ones, and nothing else about any panel has changed.
+pub spec fn only_extended(before: Pool, after: Pool, name: PanelName, drawn: [JurorId]) -> Bool {
+  before.panels.get(name) is some(was)
+    and after.panels.get(name) is some(now)
+    and now.drawn == was.drawn + drawn
+    and now == Panel { ..was, drawn: now.drawn }
+    and only_set(before.panels, after.panels, name, now)
+    and after.panels.keys() == before.panels.keys()
 }
 
 // There's a new, open panel of these jurors, after the others, and none of those has changed. It's
@@ -380,6 +438,8 @@ pub spec fn only_opened(
     and after.panels.keys() == before.panels.keys() + [name]
 }
 
+pub spec fn Pool.draw_count(self) -> Int { @panels.size + @extension_count }
+
 // In the term's next draw, these jurors' tickets are in order, and nobody else who is eligible has
 // a lower one.
 pub spec fn Pool.has_lowest_tickets(
@@ -388,7 +448,7 @@ pub spec fn Pool.has_lowest_tickets(
   other: PanelName?,
   today: Date,
 ) -> Bool {
-  draw_number = @panels.size + 1
+  draw_number = @draw_count() + 1
   lottery.is_lowest_first(@seed, draw_number, drawn) and every id, _ in @jurors {
     if @is_eligible(id, other, today) {
       drawn.has(id) or lottery.is_outranked(@seed, draw_number, id, drawn)

@@ -2,7 +2,9 @@
 // to these. They share no code with the rules that they judge, and have the limits written out.
 import time { Date }
 import ./names { JurorId, PanelName, as_words }
-import ./pool { Juror, Panel, Pool, may_be_drawn, only_added, only_closed, only_moved, only_opened }
+import ./pool {
+  Juror, Panel, Pool, may_be_drawn, only_added, only_closed, only_extended, only_moved, only_opened,
+}
 import ./refusal { Refusal }
 import ./spacing { spaced }
 import ./term { Command, Entry, Receipt, Request }
@@ -15,7 +17,7 @@ pub spec fn weight_of(log: [Entry]) -> Int { log.sum(entry => 1 + listed_count(e
 spec fn listed_count(entry: Entry) -> Int {
   match entry.command.request {
     :summon(ids) | :excuse(_, ids) | :serve(_, ids) => ids.size
-    :draw(_, _) | :draw_for(_, _, _) => entry.drawn.size
+    :draw(_, _) | :draw_for(_, _, _) | :extend(_, _) => entry.drawn.size
     :defer(_, _) | :close(_) => 0
   }
 }
@@ -34,6 +36,9 @@ pub spec fn is_valid(before: Pool, command: Command) -> Bool {
     :draw_for(name, size, other) => not before.panels.has(name)
       and before.panels.has(other)
       and size <= before.eligible_count(other, command.today)
+    :extend(name, total) => before.panels.get(name) is some(panel)
+      and panel.is_open
+      and 0 < total - panel.drawn.size <= before.eligible_count(name, command.today)
     :excuse(name, ids) => before.has_on_open_panel(name, ids)
     :serve(name, ids) => before.has_on_open_panel(name, ids) or before.may_serve_late(name, ids)
     :defer(id, date) =>
@@ -59,6 +64,14 @@ pub spec fn is_true_reason(before: Pool, command: Command, refusal: Refusal) -> 
     return refusal is :too_few(count) and count == eligible and count < size
   }
 
+  if request is :extend(name, total) {
+    panel = before.panels.get(name) else return refusal == :no_such_panel(name)
+    if not panel.is_open { return refusal == :panel_closed(name) }
+    if total <= panel.drawn.size { return refusal == :already_drawn(panel.drawn.size) }
+    eligible = before.eligible_count(name, command.today)
+    return refusal is :too_few(count) and count == eligible and panel.drawn.size + count < total
+  }
+
   match refusal {
     :already_summoned(id) => request is :summon(ids) and ids.has(id) and before.jurors.has(id)
     :pool_full => request is :summon(ids) and before.jurors.size + ids.size > 100_000
@@ -81,7 +94,7 @@ pub spec fn is_true_reason(before: Pool, command: Command, refusal: Refusal) -> 
     :already_served(id) =>
       request is :defer(asked, _) and asked == id and before.place_of(id) == :served
     :date_past => request is :defer(_, date) and date < command.today
-    :on_panel(_, _) | :log_full => false
+    :already_drawn(_) | :on_panel(_, _) | :log_full => false
   }
 }
 
@@ -119,6 +132,10 @@ pub spec fn is_outcome(before: Pool, command: Command, drawn: [JurorId], after: 
     :draw_for(name, size, other) => drawn.size == size
       and is_draw(before, command.today, name, other, drawn, after)
       and only_opened(before, after, name, other, drawn)
+    :extend(name, total) => after.panels.get(name) is some(panel)
+      and panel.drawn.size == total
+      and is_draw(before, command.today, name, name, drawn, after)
+      and only_extended(before, after, name, drawn)
     :excuse(_, ids) => only_jurors_change and only_moved(before.jurors, after.jurors, ids, :in_pool)
     :serve(_, ids) => only_jurors_change and only_moved(before.jurors, after.jurors, ids, :served)
     :defer(deferred, date) => only_jurors_change and every id: JurorId {

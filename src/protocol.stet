@@ -53,6 +53,7 @@ pub fn parse(line: Str, today: Date) -> Message {
     ["DRAW", panel, size] => :request(:draw(parse_panel(panel), parse_size(size)))
     ["DRAW", panel, size, "FOR", other] =>
       :request(:draw_for(parse_panel(panel), parse_size(size), parse_panel(other)))
+    ["EXTEND", panel, total] => :request(:extend(parse_panel(panel), parse_size(total)))
     ["EXCUSE", panel, _, ..] => :request(:excuse(parse_panel(panel), parse_jurors(words[2..])))
     ["DEFER", id, date] => :request(:defer(parse_juror(id), parse_date(date)))
     ["SERVE", panel, _, ..] => :request(:serve(parse_panel(panel), parse_jurors(words[2..])))
@@ -84,6 +85,10 @@ pub spec fn asks_for(words: [[u8]], request: Request) -> Bool {
       and words[2].parse_digits(10) == size
       and words[3] == "FOR"
       and words[4] == other
+    :extend(panel, total) => words.size == 3
+      and words[0] == "EXTEND"
+      and words[1] == panel
+      and words[2].parse_digits(10) == total
     :excuse(panel, ids) =>
       words.size > 2 and words[0] == "EXCUSE" and words[1] == panel and lists(words[2..], ids)
     :defer(id, date) => words.size == 3
@@ -124,8 +129,8 @@ pub spec fn lists(words: [[u8]], ids: [JurorId]) -> Bool {
 }
 
 fn is_command(word: Str) -> Bool {
-  word is "SUMMON" | "DRAW" | "EXCUSE" | "DEFER" | "SERVE" | "CLOSE" | "SEED" | "AVAILABLE"
-    | "JUROR" | "PANEL" | "MEMBERS" | "TRIAL" | "LOG"
+  word is "SUMMON" | "DRAW" | "EXTEND" | "EXCUSE" | "DEFER" | "SERVE" | "CLOSE" | "SEED"
+    | "AVAILABLE" | "JUROR" | "PANEL" | "MEMBERS" | "TRIAL" | "LOG"
 }
 
 fn parse_panel(word: Str) -> PanelName { PanelName.of(word) else fail Malformed.bad_panel }

@@ -8,6 +8,7 @@ pub type Refusal =
   | panel_exists(PanelName)
   | no_such_panel(PanelName)
   | panel_closed(PanelName)
+  | already_drawn(count: Size)
   | not_on_panel(JurorId)
   | already_served(JurorId)
   | on_panel(JurorId, PanelName)
@@ -24,6 +25,7 @@ pub fn Refusal.words(self) -> Text {
     :panel_exists(name) => "panel-exists {name}"
     :no_such_panel(name) => "no-such-panel {name}"
     :panel_closed(name) => "panel-closed {name}"
+    :already_drawn(count) => "already-drawn {count}"
     :not_on_panel(id) => "not-on-panel {id}"
     :already_served(id) => "already-served {id}"
     :on_panel(id, name) => "on-panel {id} {name}"

@@ -19,6 +19,7 @@ pub type Request =
   | serve(panel: PanelName, jurors: List<JurorId>)
   | close(panel: PanelName)
   | draw_for(panel: PanelName, size: PanelSize, other: PanelName)
+  | extend(panel: PanelName, total: PanelSize)
 
 // A request with the court's date when it was read. The rules never read the clock, so a command
 // gives the same result whenever it's run again.
@@ -46,7 +47,7 @@ pub fn Receipt.line(self) -> Text {
 fn Entry.weight(self) -> Int {
   listed = match @command.request {
     :summon(jurors) | :excuse(_, jurors) | :serve(_, jurors) => jurors.size
-    :draw(_, _) | :draw_for(_, _, _) => @drawn.size
+    :draw(_, _) | :draw_for(_, _, _) | :extend(_, _) => @drawn.size
     :defer(_, _) | :close(_) => 0
   }
 
@@ -56,6 +57,7 @@ fn Entry.weight(self) -> Int {
 // The state machine's own log is dropped at each snapshot, so the term keeps one for a challenge.
 pub type Term { pub readonly pool: Pool, pub readonly log: List<Entry> = [], log_weight: Int = 0 }
   claim @log_weight == promises.weight_of(@log)
+  claim @pool.extension_count == @log.count(entry => entry.command.request is :extend(_, _))
 
   // An entry is never changed or removed.
   claim every method {
@@ -138,6 +140,7 @@ pub fn Term.execute(edit self, command: Command) -> Receipt {
     :summon(jurors) => @pool.summon(jurors)
     :draw(panel, size) => receipt.drawn = @pool.draw(panel, size, none, command.today)
     :draw_for(panel, size, other) => receipt.drawn = @pool.draw(panel, size, other, command.today)
+    :extend(panel, total) => receipt.drawn = @pool.extend(panel, total, command.today)
     :excuse(panel, jurors) => @pool.excuse(panel, jurors)
     :defer(juror, date) => receipt.off_panel = @pool.defer(juror, date, command.today)
     :serve(panel, jurors) => @pool.serve(panel, jurors)

@@ -13,6 +13,7 @@ type Model {
   used_names: List<PanelName> = [],
   trials: List<List<PanelName>> = [],
   ever_drawn: Map<PanelName, List<JurorId>> = Map(),
+  draw_count: Int = 0,
 }
 
 fn Model.available(self, today: Date) -> List<JurorId> {
@@ -31,7 +32,8 @@ fn Model.eligible(self, name: PanelName, today: Date) -> List<JurorId> {
 }
 
 fn Model.draw(edit self, name: PanelName, count: Int, today: Date) -> List<JurorId> {
-  ranked = @eligible(name, today).sorted_by(id => sha256.sha256("spring {@used_names.size} {id}"))
+  @draw_count += 1
+  ranked = @eligible(name, today).sorted_by(id => sha256.sha256("spring {@draw_count} {id}"))
   @open_panels[name].extend(ranked[..count])
   @ever_drawn[name].extend(ranked[..count])
   ranked[..count]
@@ -51,6 +53,12 @@ fn Model.draw_refusal(self, request: Request, today: Date) -> Refusal? {
     :draw_for(_, _, other) if not @used_names.has(other) => :no_such_panel(other)
     :draw_for(_, size, other) if @eligible(other, today).size < size =>
       :too_few(@eligible(other, today).size)
+    :extend(name, _) if not @used_names.has(name) => :no_such_panel(name)
+    :extend(name, _) if @closed_panels.has(name) => :panel_closed(name)
+    :extend(name, total) if total <= @ever_drawn[name].size =>
+      :already_drawn(@ever_drawn[name].size)
+    :extend(name, total) if @ever_drawn[name].size + @eligible(name, today).size < total =>
+      :too_few(@eligible(name, today).size)
     else => none
   }
 }
@@ -91,6 +99,7 @@ fn Model.execute(edit self, request: Request, today: Date) -> Receipt? {
 
       receipt.drawn = @draw(name, size, today)
     }
+    :extend(name, total) => receipt.drawn = @draw(name, total - @ever_drawn[name].size, today)
     :serve(name, ids) if @closed_panels.has(name) => {
       if @late_refusal(name, ids) is not none { return none }
       @served.extend(ids)
@@ -141,6 +150,7 @@ fn any_request(panel_count: Size) -> Request {
   other = PanelName("room-{panel_count - Sim.below(5)}")
   match Sim.below(6) {
     0 => :draw_for(panel, PanelSize(1 + Sim.below(2)), other)
+    1 => :extend(panel, PanelSize(1 + Sim.below(5)))
     else => any_old_request(panel_count)
   }
 }
