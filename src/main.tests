@@ -532,6 +532,33 @@ test "a panel is topped up, and its trial goes on with new panels, without anyon
   })
 }
 
+test "clerks who draw for one trial at once share no juror, and the same top-up is done once" {
+  with_server(() => {
+    summon_eight()
+    expect_replies("clerk", [("DRAW lee 3", "OK G C B"), ("EXCUSE lee G C B", "OK")])
+    requests: List<Text> = ["EXTEND lee 5", "EXTEND lee 5", "DRAW lee-2 3 FOR lee"]
+    replies = simulate(only: [], () => tasks.map_index(3, i => send("clerk-{i}", requests[i])))
+
+    expect replies[..2].sorted() + [replies[2]] is ["ERR already-drawn 5", "OK E A", "OK F D H"]
+      | ["ERR already-drawn 5", "OK F D", "OK E A H"]
+    expect replay_log("spring").exit_code == 0
+  })
+}
+
+test "when a panel is topped up and closed at once, nobody is left on it" {
+  with_server(() => {
+    summon_eight()
+    expect send("clerk", "DRAW lee 3") == "OK G C B"
+    replies = simulate(only: [], () => {
+      tasks.all(() => send("first", "EXTEND lee 4"), () => send("second", "CLOSE lee"))
+    })
+
+    expect send("clerk", "AVAILABLE") == "OK 8"
+    expect (replies.0, replies.1, send("clerk", "SERVE lee E")) is ("OK E", "OK", "OK")
+      | ("ERR panel-closed lee", "OK", "ERR not-on-panel E")
+  })
+}
+
 // What the build before late service saved, in base 64, when it was stopped with SIGTERM after
 // SUMMON A B C D E F G H, DRAW lee 5, EXCUSE lee D and CLOSE lee.
 const old_snapshot: Str = """
@@ -542,24 +569,61 @@ const old_snapshot: Str = """
   +uDAJulBRoLO1ir64MAm6UFHgs7WKvrgwCbpQUiCztYq+uDAJulGc3ByaW5nCgoyMTg0MjEzNDk2IDEgCg==
   """
 
-test "a jury can be recorded for a panel that the old build closed" {
+fn with_saved_term(base64: Str, scenario: fn()) {
   scenarios.run(
     main,
     autostart: false,
     settings: "{serve_words} --seed spring".words().list(),
     () => {
-      snapshot = codec.from_base64(old_snapshot.replace("\n", "")) else panic("that isn't base 64")
+      snapshot = codec.from_base64(base64.replace("\n", "")) else panic("that isn't base 64")
       write_file("data/state_machine.0", "\n{"-".repeat(62)}\n")
       write_file("data/state_machine.1", snapshot)
       start([])
-      expect_replies("clerk", [("SERVE lee D", "ERR not-on-panel D"), ("SERVE lee G", "OK")])
-
-      if each(false, true) { send_sigterm() } else { power_loss() }
-      start([])
-      expect_replies("after", [("SERVE lee G", "ERR already-served G"), ("SERVE lee C", "OK")])
-      expect replay_log("spring").stdout == "lee G C B D F\nMATCH: 1 panel from 6 requests\n"
+      scenario()
     },
   )
+}
+
+test "a jury can be recorded for a panel that the old build closed" {
+  with_saved_term(old_snapshot, () => {
+    expect_replies("clerk", [("SERVE lee D", "ERR not-on-panel D"), ("SERVE lee G", "OK")])
+
+    if each(false, true) { send_sigterm() } else { power_loss() }
+    start([])
+    expect_replies("after", [("SERVE lee G", "ERR already-served G"), ("SERVE lee C", "OK")])
+    expect replay_log("spring").stdout == "lee G C B D F\nMATCH: 1 panel from 6 requests\n"
+  })
+}
+
+test "a trial can go on from a term that was saved before late service" {
+  with_saved_term(old_snapshot, () => {
+    expect_replies("clerk", [("DRAW lee-2 2 FOR lee", "OK E A"), ("EXTEND lee-2 3", "OK H")])
+    expect replay_log("spring").stdout
+      == "lee G C B D F\nlee-2 E A H\nMATCH: 2 panels from 6 requests\n"
+  })
+}
+
+// What the build before trials saved, when it was stopped with SIGTERM after
+// SUMMON A B C D E F G H, DRAW lee 3, DRAW cho 2, EXCUSE lee C and CLOSE cho.
+const snapshot_before_trials: Str = """
+  CgoKCgoKCgoKCgoKCgoKCgoKCgoKCgoKCgoKCgoKCgoKCgoKCgoKCgoKCgoKCjE2NjkyMDExNjcgIzIgMzc0Cgox
+  MDA5MjEyODgzIDAgU4QAAABuRJde6AKlApYx69lggr0wGDcZWVHBU5VoQUFBQkFDQURBRUFGQUdBSGNBR0FDQUKC
+  vTAYNxlZUcKYXENsZWUDYkFFQUGCvTAYNxlZUcKYXENjaG8CYIK9MBg3GVlRwq9lQ2xlZWFBQ2CCvTAYNxlZUcHo
+  HENjaG8Tg1MTYaPp7GRDbGVlgxAVljH6sgFjQUdBQ0FCYENjaG+DEBWWMfqyAGJBRUFBYkFBQUVwQUGCztYq+uDA
+  JulBQoLO1ir64MHqPENsZWVBQ4LO1ir64MAm6UFEgs7WKvrgwCbpQUWCztYq+uDAJulBRoLO1ir64MAm6UFHgs7W
+  Kvrgweo8Q2xlZUFIgs7WKvrgwCbpRnNwcmluZwoKMjE4NDIxMzQ5NiAxIAo=
+  """
+
+test "each panel from before there were trials is a trial by itself" {
+  with_saved_term(snapshot_before_trials, () => {
+    expect_replies("clerk", [("TRIAL lee", "OK lee"), ("EXTEND lee 5", "OK A F")])
+
+    if each(false, true) { send_sigterm() } else { power_loss() }
+    start([])
+    expect send("after", "DRAW cho-2 2 FOR cho") == "OK D C"
+    expect replay_log("spring").stdout
+      == "lee G C B A F\ncho E A\ncho-2 D C\nMATCH: 3 panels from 7 requests\n"
+  })
 }
 
 test "a replay with another seed fails" {
@@ -605,6 +669,32 @@ test "whatever fails, a confirmed draw is kept, a retry draws no second panel, a
     power_loss()
     start([])
     expect replay_log("spring").stdout == "lee G C B\ncho E A\nMATCH: 2 panels from 3 requests\n"
+  })
+}
+
+test "whatever fails, a draw for a trial that's sent again is carried out once" {
+  with_server(() => {
+    (request, refusal) = each(
+      ("EXTEND lee 5", "ERR already-drawn 5"),
+      ("DRAW lee-2 2 FOR lee", "ERR panel-exists lee-2"),
+    )
+    summon_eight()
+    expect_replies("clerk", [("DRAW lee 3", "OK G C B"), ("EXCUSE lee B", "OK")])
+    reply = simulate(() => send("clerk", request))
+
+    wait(1m)
+    retry = send("retry", request)
+    match reply {
+      "OK E A" => expect retry == refusal
+      "ERR down" => expect retry == "OK E A"
+      "ERR unconfirmed" | "" => expect retry == refusal or retry == "OK E A"
+      else => panic("the draw got {reply}")
+    }
+
+    power_loss()
+    start([])
+    expect send("after", "DRAW lee-3 3 FOR lee") == "OK F D H"
+    expect replay_log("spring").exit_code == 0
   })
 }
 

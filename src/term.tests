@@ -201,25 +201,39 @@ test "a term agrees with the model, is the same after it's saved, and replays fr
 
 // These are saved as a Pool and a Term were before version 2, but have none of their claims.
 data OldPanel { drawn: List<JurorId>, is_open: Bool }
-data LoosePool { seed: Seed, jurors: Map<JurorId, pool.Juror>, panels: Map<PanelName, OldPanel> }
-data OldTerm { pool: LoosePool, log: List<Entry>, log_weight: Int }
+data OldPool { seed: Seed, jurors: Map<JurorId, pool.Juror>, panels: Map<PanelName, OldPanel> }
+data OldTerm { pool: OldPool, log: List<Entry>, log_weight: Int }
 
 OldTerm is Bytes
 
-// This is saved as a Term is now.
+// These are saved as a Pool and a Term are now.
+data LoosePool {
+  seed: Seed,
+  jurors: Map<JurorId, pool.Juror>,
+  panels: Map<PanelName, pool.Panel> = Map(),
+  extension_count: Int = 0,
+}
+
 data LooseTerm { pool: LoosePool, log: List<Entry>, log_weight: Int }
 
 LooseTerm is Bytes {
   is_saved = true
   version = 2
 
-  fn upgrade(take old: OldTerm) -> LooseTerm {
-    LooseTerm { pool: old.pool, log: old.log, log_weight: old.log_weight }
+  fn upgrade(take old: OldTerm) -> LooseTerm { in_new_form(old) }
+}
+
+fn in_new_form(saved: OldTerm) -> LooseTerm {
+  var loose = LoosePool { seed: saved.pool.seed, jurors: saved.pool.jurors }
+  for name, panel in saved.pool.panels {
+    loose.panels[name] = pool.Panel { drawn: panel.drawn, is_open: panel.is_open }
   }
+
+  LooseTerm { pool: loose, log: saved.log, log_weight: saved.log_weight }
 }
 
 fn saved_by_old_build(term: Term) -> List<u8> {
-  var saved = LoosePool { seed: term.pool.seed, jurors: term.pool.jurors, panels: Map() }
+  var saved = OldPool { seed: term.pool.seed, jurors: term.pool.jurors, panels: Map() }
   for name, panel in term.pool.panels {
     saved.panels[name] = OldPanel { drawn: panel.drawn, is_open: panel.is_open }
   }
@@ -249,12 +263,20 @@ test "a saved term isn't loaded with a juror on a closed or missing panel, or a 
     ("cho", true, 0, false),
     ("lee", true, 1, false),
   )
-  var saved = LoosePool { seed: "spring", jurors: Map(), panels: Map() }
+  var saved = OldPool { seed: "spring", jurors: Map(), panels: Map() }
   saved.jurors["A"] = pool.Juror { place: :on_panel(PanelName(name)) }
   saved.panels["lee"] = OldPanel { drawn: ["A"], is_open }
-  encoded = each(
-    bytes.encode(LooseTerm { pool: saved, log: [], log_weight }),
-    bytes.encode(OldTerm { pool: saved, log: [], log_weight }),
-  )
+  old_term = OldTerm { pool: saved, log: [], log_weight }
+  encoded = each(bytes.encode(in_new_form(old_term)), bytes.encode(old_term))
+  expect (bytes.try_decode<Term>(encoded) is not none) == is_loaded
+}
+
+test "a saved term isn't loaded with a missing trial, or a wrong count of extensions" {
+  (first_of_trial, extension_count, is_loaded) =
+    each(("lee", 0, true), ("kim", 0, false), ("lee", 1, false))
+  var saved = LoosePool { seed: "spring", jurors: Map(), extension_count }
+  saved.panels["lee"] = pool.Panel { drawn: [] }
+  saved.panels["lee-2"] = pool.Panel { drawn: [], first_of_trial: PanelName(first_of_trial) }
+  encoded = bytes.encode(LooseTerm { pool: saved, log: [], log_weight: 0 })
   expect (bytes.try_decode<Term>(encoded) is not none) == is_loaded
 }
