@@ -268,7 +268,12 @@ pub fn Pool.trial(self, name: PanelName) -> List<PanelName> {
   }
 
   first = @first_of_trial(name)
-  @panels.keys().filter(other => (@panels[other].first_of_trial else other) == first)
+  var names = List<PanelName>()
+  for other, panel in @panels {
+    if (panel.first_of_trial else other) == first { names.push(other) }
+  }
+
+  names
 }
 
 fn Pool.first_of_trial(self, name: PanelName) -> PanelName {
