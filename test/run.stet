@@ -27,10 +27,10 @@ fn main() {
 
   third_server = start_server(program, port)
   check_last_panel(port)
-  as_clerk(port, clerk => save_log(edit clerk))
+  as_clerk(port, clerk => save_log(edit clerk, 197))
   stop_server(third_server)
 
-  report = exec.output(exec.any_program(program, ["replay", "--seed", "spring", "term.log"]))
+  report = replay_log(program)
   if report.lines().last() != "MATCH: 49 panels from 197 requests" { panic("the replay is wrong") }
   for room, panel in panels {
     if not report.lines().has("room-{room} {panel.join(" ")}") {
@@ -39,6 +39,50 @@ fn main() {
   }
 
   serve_largest_panel_late(program, port)
+  draw_largest_trial(program, port)
+}
+
+// In a term of its own, one trial draws the whole pool, though everyone is sent back.
+fn draw_largest_trial(program: Str, port: net.Port) {
+  var eligible = Set.of(List.filled_by(pool_size, number => number.zero_pad(32)))
+  first = take_lowest(edit eligible, 1, 10)
+  added = take_lowest(edit eligible, 2, pool_size - 110)
+  second = take_lowest(edit eligible, 3, 60)
+  last = take_lowest(edit eligible, 4, 40)
+
+  first_server = start_server(program, port, "trial")
+  as_clerk(port, clerk => {
+    fill_pool(edit clerk)
+    expect_reply(edit clerk, "DRAW lee 10", "OK {first}")
+    expect_reply(edit clerk, "EXCUSE lee {first}", "OK")
+    expect_reply(edit clerk, "EXTEND lee {pool_size - 100}", "OK {added}")
+    expect_reply(edit clerk, "CLOSE lee", "OK")
+  })
+
+  stop_server(first_server)
+
+  second_server = start_server(program, port, "trial")
+  as_clerk(port, clerk => {
+    expect_reply(edit clerk, "AVAILABLE", "OK {pool_size}")
+    expect_reply(edit clerk, "AVAILABLE lee", "OK 100")
+    expect_reply(edit clerk, "DRAW lee-2 60 FOR lee", "OK {second}")
+    expect_reply(edit clerk, "EXTEND lee-2 101", "ERR too-few 40")
+    expect_reply(edit clerk, "EXTEND lee-2 100", "OK {last}")
+    expect_reply(edit clerk, "TRIAL lee-2", "OK lee lee-2")
+    save_log(edit clerk, 57)
+  })
+
+  stop_server(second_server)
+
+  expected = "lee {first} {added}\nlee-2 {second} {last}\nMATCH: 2 panels from 57 requests"
+  if replay_log(program).lines() != expected.lines() { panic("the trial's replay is wrong") }
+}
+
+// Removes those whom a draw should take, by README.md's tickets, and returns them as it would.
+fn take_lowest(edit eligible: Set<Text>, draw_number: Int, count: Size) -> Text {
+  ranked = eligible.keys().sorted_by(id => sha256.sha256("spring {draw_number} {id}"))
+  for id in ranked[..count] { eligible.swap_remove(id) }
+  ranked[..count].join(" ")
 }
 
 // In a term of its own, the whole pool is recorded as serving after a restart.
@@ -120,11 +164,15 @@ fn check_last_panel(port: net.Port) {
   })
 }
 
-fn save_log(edit clerk: Connection) {
-  expect_reply(edit clerk, "LOG", "OK 197")
-  var log = "OK 197\n"
-  for _ in 0..197 { log.add("{read_reply(edit clerk)}\n") }
+fn save_log(edit clerk: Connection, count: Int) {
+  expect_reply(edit clerk, "LOG", "OK {count}")
+  var log = "OK {count}\n"
+  for _ in 0..count { log.add("{read_reply(edit clerk)}\n") }
   io.save("term.log", log)
+}
+
+fn replay_log(program: Str) -> Text {
+  exec.output(exec.any_program(program, ["replay", "--seed", "spring", "term.log"]))
 }
 
 fn draw(edit clerk: Connection, panel: Str, size: Int) -> List<Text> {
