@@ -2,6 +2,8 @@
 //
 // The state machine doesn't undo a refused request, so each method makes all of its checks before
 // its first edit.
+part proofs/pool
+
 import bytes { Bytes }
 import time { Date }
 import ./lottery
@@ -89,6 +91,10 @@ pub type Pool {
     if (old self).panels_match_places() { @panels_match_places() }
   }
 
+  claim every method {
+    if (old self).trials_have_no_repeats() { @trials_have_no_repeats() }
+  }
+
 // Whoever is on a panel, or was when it closed, was drawn for it, and no panel lists anyone twice.
 // A new pool has this, and each method keeps it. It isn't a plain claim on Pool, because those are
 // tested whenever a pool is loaded, and for the largest panel that took most of a minute.
@@ -100,6 +106,18 @@ pub spec fn Pool.panels_match_places(self) -> Bool {
     and every id, juror in @jurors {
       if juror.place is :on_panel(name) { @panels.get(name) is some(panel) and panel.drawn.has(id) }
     }
+}
+
+// No juror has been drawn twice for one trial, whether for one of its panels or for two. Like the
+// rule above, it would take too long to test whenever a pool is loaded.
+pub spec fn Pool.trials_have_no_repeats(self) -> Bool {
+  every name, panel in @panels {
+    panel.drawn.all_distinct(id => id) and every other_name, other in @panels {
+      if other_name != name and @trial_of(other_name) == @trial_of(name) {
+        every id in panel.drawn { not other.drawn.has(id) }
+      }
+    }
+  }
 }
 
 spec fn may_move(from: Place, to: Place) -> Bool {
@@ -138,7 +156,14 @@ pub spec fn Pool.is_eligible(self, id: JurorId, other: PanelName?, today: Date) 
 }
 
 pub spec fn Pool.eligible_count(self, other: PanelName?, today: Date) -> Int {
-  @jurors.keys().count(id => @is_eligible(id, other, today))
+  @jurors.keys().filter(id => @is_eligible(id, other, today)).size
+}
+
+// The list has each eligible juror once, and nobody else.
+spec fn Pool.are_all_eligible(self, ids: [JurorId], other: PanelName?, today: Date) -> Bool {
+  ids.size == @eligible_count(other, today)
+    and ids.all_distinct(id => id)
+    and every id: JurorId { ids.has(id) == @is_eligible(id, other, today) }
 }
 
 // The jurors in `ids` are now at `place`, and nothing else about any juror has changed.
@@ -188,7 +213,7 @@ pub Pool is Bytes
 pub fn Pool.new(seed: Seed) -> Pool {
   claim result.seed == seed and result.jurors.is_empty() and result.panels.is_empty()
   claim result.draw_count() == 0
-  claim result.panels_match_places()
+  claim result.panels_match_places() and result.trials_have_no_repeats()
 
   Pool { seed }
 }
@@ -198,6 +223,7 @@ pub fn Pool.new(seed: Seed) -> Pool {
 pub fn with_released(saved: Pool, early_leavers: Set<(PanelName, JurorId)>) -> Pool {
   claim differs_only_in_released(saved, result)
   claim if saved.panels_match_places() { result.panels_match_places() }
+  claim if saved.trials_have_no_repeats() { result.trials_have_no_repeats() }
 
   var panels = saved.panels
   for name, edit panel in panels {
@@ -242,6 +268,7 @@ pub fn Pool.available(self, today: Date) -> List<JurorId> {
   }
 
   claim result.all_distinct(id => id)
+  claim @are_all_eligible(result, none, today)
 
   @jurors.keys().filter(id => @jurors[id].is_available(today))
 }
@@ -249,14 +276,38 @@ pub fn Pool.available(self, today: Date) -> List<JurorId> {
 // The jurors that a draw for this panel's trial would choose among.
 pub fn Pool.eligible(self, name: PanelName, today: Date) -> List<JurorId> {
   claim if @panels.has(name) {
-    succeeds and result == @jurors.keys().filter(id => @is_eligible(id, name, today))
+    succeeds and @are_all_eligible(result, name, today)
   } else {
     fails Refusal.no_such_panel(missing) and missing == name
   }
 
+  drawn = @drawn_for(name)
+  prove every id in @jurors.keys() {
+    (@jurors[id].is_available(today) and not drawn.has(id)) == @is_eligible(id, name, today)
+  }
+
+  ids = @jurors.keys().filter(id => @jurors[id].is_available(today) and not drawn.has(id))
+  prove ids == @jurors.keys().filter(id => @is_eligible(id, name, today))
+  ids
+}
+
+// Everyone whom this panel's trial has drawn.
+fn Pool.drawn_for(self, name: PanelName) -> Set<JurorId> {
+  claim if succeeds {
+    every id: JurorId { result.has(id) == @was_drawn_for(id, name) }
+  }
+
+  panels = @trial(name)
   var drawn = Set<JurorId>()
-  for other in @trial(name) { drawn.extend(@panels[other].drawn) }
-  @jurors.keys().filter(id => @jurors[id].is_available(today) and not drawn.has(id))
+  for at, other in panels {
+    invariant every id: JurorId {
+      drawn.has(id) == any earlier in 0..at { @panels[panels[earlier]].drawn.has(id) }
+    }
+
+    drawn.extend(@panels[other].drawn)
+  }
+
+  drawn
 }
 
 // The names of all the panels of this panel's trial, in the order that they were opened.
@@ -364,16 +415,18 @@ pub fn Pool.draw(
 
   if @panels.has(name) { fail Refusal.panel_exists(name) }
   first_of_trial: PanelName? = if other is some(asked) { @first_of_trial(asked) } else { none }
-  candidates = if other is some(asked) { @eligible(asked, today) } else { @available(today) }
-  drawn = @pick(candidates, size)
-  for id in drawn { @jurors[id].place = :on_panel(name) }
+  drawn = @pick(size, other, today)
+  seat(edit @jurors, drawn, name)
   @panels[name] = Panel { drawn, first_of_trial }
+  proof opening_repeats_nobody(old self, self, name, other, drawn)
   drawn
 }
 
 // Draws more jurors onto an open panel, until `total` have been drawn for it. Returns the new ones
 // in the order that they were drawn.
 pub fn Pool.extend(edit self, name: PanelName, total: PanelSize, today: Date) -> List<JurorId> {
+  proved require @extension_count <= Size.max_items()
+
   spec eligible = (old self).eligible_count(name, today)
 
   // It gives exactly the number needed, or the first reason that applies and changes nothing.
@@ -402,17 +455,44 @@ pub fn Pool.extend(edit self, name: PanelName, total: PanelSize, today: Date) ->
   so_far = @panels[name].drawn.size
   if total <= so_far { fail Refusal.already_drawn(so_far) }
 
-  drawn = @pick(@eligible(name, today), total - so_far)
-  for id in drawn { @jurors[id].place = :on_panel(name) }
+  drawn = @pick(total - so_far, name, today)
+  seat(edit @jurors, drawn, name)
   @panels[name].drawn.extend(drawn)
   @extension_count += 1
+  proof extending_repeats_nobody(old self, self, name, drawn)
   drawn
 }
 
-// Those whom the term's next draw would take.
-fn Pool.pick(self, candidates: [JurorId], count: PanelSize) -> List<JurorId> {
+// Those whom the term's next draw would take, for the same trial as `other` or for a new one.
+fn Pool.pick(self, count: PanelSize, other: PanelName?, today: Date) -> List<JurorId> {
+  claim if other is some(asked) and not @panels.has(asked) {
+    fails Refusal.no_such_panel(missing) and missing == asked
+  } else if @eligible_count(other, today) < count {
+    fails Refusal.too_few(eligible) and eligible == @eligible_count(other, today)
+  } else {
+    succeeds and result.size == count
+  }
+
+  claim if succeeds {
+    result.all_distinct(id => id) and @has_lowest_tickets(result, other, today)
+  }
+
+  claim if succeeds {
+    every id in result { @is_eligible(id, other, today) }
+  }
+
+  candidates = if other is some(asked) { @eligible(asked, today) } else { @available(today) }
   if candidates.size < count { fail Refusal.too_few(candidates.size) }
   lottery.pick(@seed, @panels.size + @extension_count + 1, candidates, count)
+}
+
+fn seat(edit jurors: Map<JurorId, Juror>, ids: [JurorId], name: PanelName) {
+  proved require every id in ids { jurors.has(id) }
+
+  claim only_moved(old jurors, jurors, ids, :on_panel(name))
+  claim jurors.keys() == (old jurors).keys()
+
+  for id in ids { jurors[id].place = :on_panel(name) }
 }
 
 // These jurors now follow the panel's earlier ones, and nothing else about any panel has changed.

@@ -22,6 +22,11 @@ spec fn listed_count(entry: Entry) -> Int {
   }
 }
 
+// Every DRAW and EXTEND that's carried out is one draw.
+pub spec fn draws_in(log: [Entry]) -> Int {
+  log.count(entry => entry.command.request is :draw(_, _) | :draw_for(_, _, _) | :extend(_, _))
+}
+
 pub spec fn available_count(before: Pool, today: Date) -> Int {
   before.jurors.values().count(juror => may_be_drawn(juror, today))
 }

@@ -68,6 +68,17 @@ pub type Term { pub readonly pool: Pool, pub readonly log: List<Entry> = [], log
     if (old @pool).panels_match_places() { @pool.panels_match_places() }
   }
 
+  // No juror is ever drawn twice for one trial.
+  claim every method {
+    if (old @pool).trials_have_no_repeats() { @pool.trials_have_no_repeats() }
+  }
+
+  // Draws are numbered in the order that they're logged.
+  claim every method {
+    @pool.draw_count() - promises.draws_in(@log)
+      == (old @pool).draw_count() - promises.draws_in(old @log)
+  }
+
 pub Term is Bytes {
   is_saved = true
   version = 2
@@ -75,6 +86,7 @@ pub Term is Bytes {
   fn upgrade(take old: TermV1) -> Term {
     claim result.log == old.log and pool.differs_only_in_released(old.pool, result.pool)
     claim if old.pool.panels_match_places() { result.pool.panels_match_places() }
+    claim if old.pool.trials_have_no_repeats() { result.pool.trials_have_no_repeats() }
 
     upgraded = pool.with_released(old.pool, old_terms.early_leavers(old.log))
     Term { pool: upgraded, log: old.log, log_weight: old.log_weight }
@@ -84,7 +96,8 @@ pub Term is Bytes {
 pub fn Term.new(seed: Seed) -> Term {
   claim result.pool.seed == seed and result.log.is_empty()
   claim result.pool.jurors.is_empty() and result.pool.panels.is_empty()
-  claim result.pool.panels_match_places()
+  claim result.pool.panels_match_places() and result.pool.trials_have_no_repeats()
+  claim result.pool.draw_count() == 0
 
   Term { pool: Pool(seed) }
 }
@@ -117,8 +130,9 @@ pub fn Term.execute(edit self, command: Command) -> Receipt {
     }
   }
 
+  claim if succeeds { result.drawn.all_distinct(id => id) }
   claim if succeeds and command.request is :draw(_, size) | :draw_for(_, size, _) {
-    result.drawn.size == size and result.drawn.all_distinct(id => id)
+    result.drawn.size == size
   }
 
   // Whatever the command, a juror is only recorded as serving for a panel that drew them, and never
