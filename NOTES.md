@@ -21,7 +21,6 @@ None. README.md's limits say how the earlier ones were settled.
 - `SERVE` on a closed panel records jurors who were still on it when it closed, even if they've since been deferred, or been on other panels and come back. It changes no panel. That goes for panels that an earlier build closed too.
 - If it's refused, the reply names the first juror in the line who can't be recorded, with the first reason that applies of `not-on-panel` (when it closed), `already-served` (since then, for any panel) and `on-panel` (another that's open now).
 - A deferral takes a juror off an open panel whatever its date, even today's, and the reply then names that panel.
-- A panel's trial is settled when it's opened. Each panel that an earlier build opened began a trial of its own.
 - `EXTEND` is refused with the first that applies of `no-such-panel`, `panel-closed`, `already-drawn` and `too-few`, and `DRAW … FOR` with the first of `panel-exists`, `no-such-panel` and `too-few`. As for any request, `log-full` comes before those.
 - Jurors can be summoned at any time in the term.
 - A deferral replaces any earlier one, even with an earlier date. Its date can't be before today, and deferring to today cancels it.

@@ -8,7 +8,7 @@ A TCP server from which clerks draw jury panels. It carries out requests one at 
     tmp/main serve --listen 127.0.0.1:7000 --data data --seed spring --zone America/Chicago
 
 A data folder holds one term, and keeps the seed that it began with. `--zone` is the court's time zone, which decides when a deferral date begins.
-Stop it with SIGTERM before an upgrade, since a new build won't recover from an old one's crash. Don't force it with `DATA_NEW_RULES=1`, which could carry out a `SERVE` that the old build had refused. A build from before `SERVE` worked on closed panels can't read what this one saves, so copy the folder first if you may want to go back.
+Stop it with SIGTERM before an upgrade, since a new build won't recover from an old one's crash. Don't force it with `DATA_NEW_RULES=1`, which could carry out a `SERVE` that the old build had refused. A build from before there were trials can't read what this one saves, so copy the folder first if you may want to go back.
 
 Any client that sends lines will do. In another terminal, with bash alone:
 
@@ -83,19 +83,40 @@ Save the log, and replay it with the announced seed. The replay needs no server,
     lee G C B
     MATCH: 1 panel from 4 requests
 
-A panel can also be checked without this program. For the term's nth panel, each available juror's ticket is the SHA-256 digest of `seed n juror`. The panel is those with the lowest tickets, lowest first.
+It prints each panel once, in the order opened, with all of its jurors as `PANEL` lists them.
+
+A draw can also be checked without this program. Each `DRAW` and `EXTEND` in the log is one draw, and they're numbered from 1 through the term. In the nth, each eligible juror's ticket is the SHA-256 digest of `seed n juror`. It takes those with the lowest tickets, lowest first.
 
     $ for j in A B C D E F G H; do echo "$(printf "spring 1 $j" | sha256sum) $j"; done | sort | head -3 | cut -c69-
     G
     C
     B
 
+## When a trial needs more jurors
+
+Top up an open panel with `EXTEND`. Its total counts everyone who was ever drawn for the panel, so add the number that you need to the number that `PANEL` lists. For a fresh panel, as after a mistrial, use `DRAW … FOR`. Going on from above:
+
+    $ printf 'DRAW cho 3\nEXCUSE cho B\nAVAILABLE cho\nEXTEND cho 5\nDRAW cho-2 2 FOR cho\nTRIAL cho\n' >&3
+    $ head -n 6 <&3
+    OK E B A
+    OK
+    OK 4
+    OK G F
+    OK D H
+    OK cho cho-2
+
+The log has the top-up as `EXTEND cho 5 = G F`. To check it by hand, count the log's lines that have an `=`, up to and including that one, which makes it draw 3. Then list who was eligible. C had served, and this trial had already drawn E, B and A, so B is left out though they were back in the pool. Anyone who was deferred or on another open panel would be left out too.
+
+    $ for j in D F G H; do echo "$(printf "spring 3 $j" | sha256sum) $j"; done | sort | head -2 | cut -c69-
+    G
+    F
+
 ## Limits
 
 - There's no sign-in, so keep the port on the court's own network. Anyone who can reach it acts as a clerk, and the log doesn't say who sent a request.
 - The seed is announced, so anyone who knows the pool can predict the draws. Fix the jurors' IDs before you announce the seed, since it's easy to find an ID that will be drawn first. A clerk could also steer a draw by first drawing, summoning or deferring, which the log would show.
-- The log isn't signed, so compare it with the office's own records. A replay shows that a log agrees with the seed, and it would still match with its last draws dropped or a panel renamed.
-- An excusal returns the juror to every later draw, including the next one for the same case. To keep someone out for the term, defer them past its end.
+- The log isn't signed, so compare it with the office's own records. A replay shows that a log agrees with the seed, and it would still match with its last draws dropped, a panel renamed, or a `FOR` that made no difference taken out.
+- An excused juror is never drawn again for that trial, but any other can draw them. A plain `DRAW` begins a new trial whatever its name, so use `EXTEND` or `DRAW … FOR` for the same case. Trials can't be joined afterward, and each panel from before there were trials is one by itself. To keep someone out for the term, defer them past its end.
 - Recorded service is final, and a closed panel never reopens.
 - Once the log is full, nothing can be changed, and open panels can't be closed. A panel can be any size, so nine draws of a whole pool of 100,000 fill it, where 1,500 panels of 60 use under a third.
 - If the disk damages the end of the journal after a crash, the server starts with a warning and without those requests, even ones that it had confirmed.
@@ -108,10 +129,11 @@ Requests
 - A line is read as a request or a query just when it spells that one.
 - Reading a line, carrying out a request and replaying a log always finish, and never crash.
 - Until the log is full, every valid request is carried out. Any other is refused for a reason that's true, and changes nothing. `pool-full` and `log-full` come only at the limits above.
-- Unless its name is taken or the log is full, a draw gives exactly the number asked for, or is refused with the number available.
-- A draw takes the available jurors with the lowest tickets, lowest first. It never takes a juror who is on an open panel, has served or is deferred to a later date, and never takes anyone twice.
+- Until the log is full, a `DRAW` or an `EXTEND` gives exactly the number needed, or is refused with the first reason that applies. `too-few` has the number eligible, and `already-drawn` the number drawn for the panel.
+- A draw takes the eligible jurors with the lowest tickets, lowest first. It never takes a juror who is on an open panel, has served or is deferred to a later date, and never takes anyone twice.
+- A draw never takes a juror whom its trial has already drawn. So from the start of term, no juror is drawn twice for one trial, and each draw's number is its place among the log's draws. Neither is checked again when a saved term is loaded.
 - A summons adds only the jurors named, and excusing, serving and deferring affect only those named. A deferred juror can be drawn from that date, and only another deferral changes it. No juror is ever lost, and service is final.
-- Only a draw adds a panel, and it adds one. Closing a panel marks it closed for good, and returns everyone who is still on it, and nobody else.
+- Only a `DRAW` adds a panel, and it adds one, which begins a trial or joins the one named and never leaves it. Only an `EXTEND` adds jurors to a panel, and they go after its earlier ones. Closing a panel marks it closed for good, and returns everyone who is still on it, and nobody else.
 - A closed panel remembers just who was on it when it closed, and never changes again. `SERVE` on it records those named if it remembers them all and none has served or is on an open panel. Otherwise it's refused for the first who can't be recorded, with the first reason that applies.
 - Only `SERVE` records a juror as serving, and never while they're on another open panel. It's always for a panel that drew them. That last part is proved from the start of term and through an upgrade, but isn't checked again when a saved term is loaded.
 - Upgrading an older term keeps its seed, its log, its jurors, and each panel as it was drawn, open or closed. Working out who was on the closed ones is only tested.
@@ -120,7 +142,7 @@ What a clerk is shown
 - A request that's carried out gets `OK`, followed by the jurors that it drew, or by `off-panel` and the panel just when a deferral took a juror off one.
 - `MEMBERS` never shows a juror on two panels, or anyone on a closed one.
 - It shows each juror who is on the panel, once, in the order drawn. That's proved of a new term and after each request, but isn't checked again when a saved term is loaded.
-- `AVAILABLE` gives the number who could be drawn. `JUROR` and `PANEL` give the true state of a juror or a panel, or say that there's no such one. `SEED` gives the term's seed.
+- `AVAILABLE` gives the number who could be drawn, for a new trial or for the panel's. `TRIAL` gives just that trial's panels, in the order opened. `JUROR` and `PANEL` give the true state of a juror or a panel, or say that there's no such one. `SEED` gives the term's seed.
 
 A challenge
 - Every request that's carried out is added to the log with the jurors that it drew, and no entry is ever changed. The parts of a reply to `LOG` add up to the whole log.
@@ -134,12 +156,12 @@ A challenge
 - The words after `ERR` when a request is refused, and what `replay` prints.
 - That clerks who act at the same time get what they would in turn.
 - That a term comes back as it was after a restart or an upgrade, and that confirmed requests survive a crash, a power cut or a full disk.
-- Working out from an older term's log who was on each panel when it closed.
+- Working out from an older term's log who was on each panel when it closed, and that each of its panels loads as a trial by itself.
 - That each juror is equally likely to be drawn.
-- The largest term, on real sockets. A draw from 100,000 jurors takes about 60 ms, and as long again in a replay, so 1,500 of them replay in over a minute. A full log takes 200 to 550 MB of memory.
+- The largest term, on real sockets. A draw from 100,000 jurors takes about 60 ms, even for a trial that has drawn most of them, and as long again in a replay, so 1,500 of them replay in over a minute. A full log takes 200 to 650 MB of memory.
 
 Random terms are also compared with a plain model.
 
 ## What's checked as it runs
 
-When a saved term is loaded, the server checks that nobody is on a panel that's closed or missing, and that the count behind `log-full` agrees with the log.
+When a saved term is loaded, the server checks that nobody is on a panel that's closed or missing, that the panel which began each trial is there, and that the count behind `log-full` and the number of `EXTEND`s agree with the log.

@@ -43,7 +43,7 @@ pub type Pool {
     if juror.place is :on_panel(name) { @panels.get(name) is some(panel) and panel.is_open }
   }
 
-  // So a new panel's name isn't that of any trial.
+  // The panel that began a trial is always there, so a plain draw can't join one by its name.
   claim every _, panel in @panels {
     if panel.first_of_trial is some(first) { @panels.has(first) }
   }
