@@ -1,19 +1,24 @@
 # Notes
 
 ## Open questions
-None. README.md's limits say how the earlier ones were settled.
+The ticket for `RESEAT` doesn't say what happens to a juror who is no longer free. Putting them back would break a rule below, so it's refused. Is that what the court wants?
+- **They're now on another open panel** (rule 1). It's `ERR on-panel juror panel`, and that panel's clerk has to send them back first. Moving them would take a juror from a courtroom that hadn't been told.
+- **They've been recorded as serving,** for this panel or another (rule 4). It's `ERR already-served juror`, and nothing undoes that.
+- **They're deferred to a later date** (rule 3). It's `ERR deferred juror date`, and deferring them to today first lets it through. This is the least certain of the three. The ticket says that `RESEAT` isn't a draw, but SPEC.md says that a deferred juror "comes back only from a named date".
 
 ## Rules that must always hold
 1. A juror is never on two open panels, or twice on one.
 2. A draw gives exactly the number needed, or it's refused with the number that it could choose among and the pool is unchanged. Each `DRAW` and `EXTEND` is a draw.
-3. A deferred juror is never drawn before the deferral date.
-4. A juror who has been recorded as serving, before or after their panel closed, is never drawn again this term.
+3. A deferred juror is never drawn, or put back on a panel, before the deferral date.
+4. A juror who has been recorded as serving, before or after their panel closed, is never drawn again this term, or put back on a panel.
 5. Nobody drops out of the pool: a juror who is sent back, isn't chosen or has reached the deferral date can be drawn again, for any trial that hasn't drawn them, until they're recorded as serving.
 6. The seed and the log give every panel again, member for member and in the same order, whatever the clerks did at the same time.
 7. What a clerk was told is done stays done, through a crash or a power cut.
 8. A juror is only ever recorded as serving for a panel that drew them, and never while they're on another open one.
 9. Terms and logs that an earlier build wrote still load and replay, with the same panels.
-10. No juror is ever drawn twice for one trial, however they left its panel.
+10. No juror is ever drawn twice for one trial, however they left its panel. Putting them back isn't a draw.
+11. A juror is only ever put back on a panel that drew them.
+12. A refused request changes nothing.
 
 ## Other rules
 - Juror IDs and panel names are compared exactly. A panel's name can't be used again, even after it's closed.
@@ -22,8 +27,10 @@ None. README.md's limits say how the earlier ones were settled.
 - If it's refused, the reply names the first juror in the line who can't be recorded, with the first reason that applies of `not-on-panel` (when it closed), `already-served` (since then, for any panel) and `on-panel` (another that's open now).
 - A deferral takes a juror off an open panel whatever its date, even today's, and the reply then names that panel.
 - `EXTEND` is refused with the first that applies of `no-such-panel`, `panel-closed`, `already-drawn` and `too-few`, and `DRAW … FOR` with the first of `panel-exists`, `no-such-panel` and `too-few`. As for any request, `log-full` comes before those.
+- `RESEAT` is refused with `no-such-panel` or `panel-closed`, or else for the first juror in the line who can't be put back. `not-drawn` comes before any other reason about that juror.
+- `RESEAT` takes a juror however they left, even if they've since been on other panels and come back, or had a deferral that has ended or been canceled.
 - Jurors can be summoned at any time in the term.
 - A deferral replaces any earlier one, even with an earlier date. Its date can't be before today, and deferring to today cancels it.
 - A request's date is the court's date when the server starts on it, by that machine's clock and the `--zone` that it was last started with. If the clock is set back to before a deferral date, that deferral holds again.
 - A line that's cut off by a lost connection isn't run, and whole lines that were still waiting may not be.
-- Refused requests change nothing, so they aren't in the log.
+- Refused requests aren't in the log.
