@@ -32,6 +32,7 @@ A request is one line of words, and its reply is `OK …` or `ERR reason …`. A
 | `DRAW panel size FOR other` | Opens a panel in the same trial as the panel `other`, which may have closed | Its jurors, in the order drawn |
 | `EXTEND panel total` | Draws onto an open panel until `total` have been drawn for it, counting those who have left | The new jurors, in the order drawn |
 | `EXCUSE panel juror…` | Sends jurors back to the pool | |
+| `RESEAT panel juror…` | Puts jurors back, in their old places, on an open panel that drew them | |
 | `DEFER juror yyyy-mm-dd` | Takes a juror off any panel, and out of draws before that date | `off-panel panel`, if it took them off one. Tell that courtroom |
 | `SERVE panel juror…` | Records who was chosen, which finishes their term. The panel may have closed | |
 | `CLOSE panel` | Returns the rest of the panel to the pool | |
@@ -52,7 +53,7 @@ A juror's ID has up to 32 capitals, digits and hyphens. A panel's name has up to
 |-|-|
 | `too-few n` | The draw was refused, because only n jurors are eligible |
 | `already-drawn n` | n jurors have been drawn for the panel, and the total isn't above that |
-| `already-summoned juror`, `already-served juror`, `no-such-juror juror`, `not-on-panel juror`, `on-panel juror panel`, `panel-exists panel`, `panel-closed panel`, `no-such-panel panel`, `date-past` | The request doesn't fit the pool as it is |
+| `already-summoned juror`, `already-served juror`, `no-such-juror juror`, `not-on-panel juror`, `on-panel juror panel`, `not-drawn juror`, `already-seated juror`, `deferred juror date`, `panel-exists panel`, `panel-closed panel`, `no-such-panel panel`, `date-past` | The request doesn't fit the pool as it is |
 | `wrong-arguments`, `bad-juror`, `bad-panel`, `bad-size`, `bad-date`, `repeated-juror juror` | The request is malformed |
 | `pool-full` | The term would have over 100,000 jurors |
 | `log-full` | The log's entries and the jurors that they list have reached a million in all. The term can still be read, but not changed |

@@ -31,6 +31,7 @@ fn format_request(request: Request) -> Text {
     :draw_for(panel, size, other) => "DRAW {panel} {size} FOR {other}"
     :extend(panel, total) => "EXTEND {panel} {total}"
     :excuse(panel, jurors) => "EXCUSE {panel}{names.listed(jurors)}"
+    :reseat(panel, jurors) => "RESEAT {panel}{names.listed(jurors)}"
     :defer(juror, date) => "DEFER {juror} {date}"
     :serve(panel, jurors) => "SERVE {panel}{names.listed(jurors)}"
     :close(panel) => "CLOSE {panel}"
@@ -104,6 +105,7 @@ spec fn verb_of(request: Request) -> [u8] {
     :draw(_, _) | :draw_for(_, _, _) => "DRAW"
     :extend(_, _) => "EXTEND"
     :excuse(_, _) => "EXCUSE"
+    :reseat(_, _) => "RESEAT"
     :defer(_, _) => "DEFER"
     :serve(_, _) => "SERVE"
     :close(_) => "CLOSE"
@@ -115,7 +117,7 @@ spec fn arguments_of(request: Request) -> [[u8]] {
     :summon(ids) => as_words(ids)
     :draw(panel, size) | :extend(panel, size) => [panel.bytes, signed_decimal(size)]
     :draw_for(panel, size, other) => [panel.bytes, signed_decimal(size), "FOR".bytes, other.bytes]
-    :excuse(panel, ids) | :serve(panel, ids) => [panel.bytes] + as_words(ids)
+    :excuse(panel, ids) | :serve(panel, ids) | :reseat(panel, ids) => [panel.bytes] + as_words(ids)
     :defer(id, date) => [id.bytes, time.date_text(date)]
     :close(panel) => [panel.bytes]
   }

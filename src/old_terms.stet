@@ -32,7 +32,7 @@ pub fn early_leavers(log: [Entry]) -> Set<(PanelName, JurorId)> {
         leavers.add((name, id))
       }
       :close(name) => closed.add(name)
-      :draw_for(_, _, _) | :extend(_, _) => {}  // These logs have none.
+      :draw_for(_, _, _) | :extend(_, _) | :reseat(_, _) => {}  // These logs have none.
     }
   }
 

@@ -554,6 +554,20 @@ pub fn Pool.excuse(edit self, name: PanelName, ids: [JurorId]) {
   for id in ids { @jurors[id].place = :in_pool }
 }
 
+// Puts jurors back on an open panel that drew them. Its list of those drawn still has them, so
+// they're in their old places.
+pub fn Pool.reseat(edit self, name: PanelName, ids: [JurorId], today: Date) {
+  claim succeeds == (old self).may_reseat(name, ids, today)
+  claim if succeeds {
+    only_moved(old @jurors, @jurors, ids, :on_panel(name))
+  } else {
+    identical(self, old self)
+  }
+
+  @check_reseating(name, ids, today)
+  seat(edit @jurors, ids, name)
+}
+
 // Keeps a juror out of draws before `date`, and takes them off their panel if they're on one. It
 // replaces any earlier deferral, so that a wrong date can be put right. Returns the panel that they
 // were taken off.
@@ -650,6 +664,13 @@ pub spec fn Pool.may_serve_late(self, name: PanelName, ids: [JurorId]) -> Bool {
     and every id in ids { panel.released.has(id) and @place_of(id) == :in_pool }
 }
 
+// The panel is open and drew these jurors, and each is as free as a draw would need them to be.
+pub spec fn Pool.may_reseat(self, name: PanelName, ids: [JurorId], today: Date) -> Bool {
+  @panels.get(name) is some(panel) and panel.is_open and every id in ids {
+    panel.drawn.has(id) and @jurors.get(id) is some(juror) and may_be_drawn(juror, today)
+  }
+}
+
 fn Pool.check_open(self, name: PanelName) {
   if not @panel(name).is_open { fail Refusal.panel_closed(name) }
 }
@@ -658,6 +679,23 @@ fn Pool.check_members(self, name: PanelName, ids: [JurorId]) {
   @check_open(name)
   for id in ids {
     if not @is_on_panel(id, name) { fail Refusal.not_on_panel(id) }
+  }
+}
+
+fn Pool.check_reseating(self, name: PanelName, ids: [JurorId], today: Date) {
+  @check_open(name)
+  drawn = Set.of(@panels[name].drawn)  // A line can name thousands, and a panel can be the pool.
+  for id in ids {
+    juror = @jurors.get(id) else fail Refusal.not_drawn(id)
+    if not drawn.has(id) { fail Refusal.not_drawn(id) }
+    match juror.place {
+      :in_pool if juror.deferred_to is some(date) and today < date =>
+        fail Refusal.deferred(id, date)
+      :in_pool => {}
+      :on_panel(other) if other == name => fail Refusal.already_seated(id)
+      :on_panel(other) => fail Refusal.on_panel(id, other)
+      :served => fail Refusal.already_served(id)
+    }
   }
 }
 

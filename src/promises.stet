@@ -16,7 +16,7 @@ pub spec fn weight_of(log: [Entry]) -> Int { log.sum(entry => 1 + listed_count(e
 
 spec fn listed_count(entry: Entry) -> Int {
   match entry.command.request {
-    :summon(ids) | :excuse(_, ids) | :serve(_, ids) => ids.size
+    :summon(ids) | :excuse(_, ids) | :serve(_, ids) | :reseat(_, ids) => ids.size
     :draw(_, _) | :draw_for(_, _, _) | :extend(_, _) => entry.drawn.size
     :defer(_, _) | :close(_) => 0
   }
@@ -45,6 +45,7 @@ pub spec fn is_valid(before: Pool, command: Command) -> Bool {
       and panel.is_open
       and 0 < total - panel.drawn.size <= before.eligible_count(name, command.today)
     :excuse(name, ids) => before.has_on_open_panel(name, ids)
+    :reseat(name, ids) => before.may_reseat(name, ids, command.today)
     :serve(name, ids) => before.has_on_open_panel(name, ids) or before.may_serve_late(name, ids)
     :defer(id, date) =>
       before.place_of(id) is some(place) and place is not :served and command.today <= date
@@ -77,6 +78,17 @@ pub spec fn is_true_reason(before: Pool, command: Command, refusal: Refusal) -> 
     return refusal is :too_few(count) and count == eligible and panel.drawn.size + count < total
   }
 
+  if request is :reseat(name, ids) {
+    panel = before.panels.get(name) else return refusal == :no_such_panel(name)
+    if not panel.is_open { return refusal == :panel_closed(name) }
+
+    // It's about the first juror in the line who can't be put back.
+    return any at in 0..ids.size {
+      before.may_reseat(name, ids[..at], command.today)
+        and reseating_obstacle(before, name, panel, ids[at], command.today) == refusal
+    }
+  }
+
   match refusal {
     :already_summoned(id) => request is :summon(ids) and ids.has(id) and before.jurors.has(id)
     :pool_full => request is :summon(ids) and before.jurors.size + ids.size > 100_000
@@ -100,6 +112,7 @@ pub spec fn is_true_reason(before: Pool, command: Command, refusal: Refusal) -> 
       request is :defer(asked, _) and asked == id and before.place_of(id) == :served
     :date_past => request is :defer(_, date) and date < command.today
     :already_drawn(_) | :on_panel(_, _) | :log_full => false
+    :not_drawn(_) | :already_seated(_) | :deferred(_, _) => false
   }
 }
 
@@ -108,6 +121,22 @@ spec fn obstacle(before: Pool, closed: Panel, id: JurorId) -> Refusal? {
   if not closed.released.has(id) or not before.jurors.has(id) { return :not_on_panel(id) }
   if before.place_of(id) == :served { return :already_served(id) }
   if before.place_of(id) is some(:on_panel(other)) { :on_panel(id, other) } else { none }
+}
+
+// The first reason that applies, if this juror can't be put back on the open panel of this name.
+spec fn reseating_obstacle(
+  before: Pool,
+  name: PanelName,
+  panel: Panel,
+  id: JurorId,
+  today: Date,
+) -> Refusal? {
+  if not panel.drawn.has(id) { return :not_drawn(id) }
+  juror = before.jurors.get(id) else return :not_drawn(id)
+  if juror.place == :on_panel(name) { return :already_seated(id) }
+  if juror.place is :on_panel(other) { return :on_panel(id, other) }
+  if juror.place is :served { return :already_served(id) }
+  if juror.deferred_to is some(date) and today < date { :deferred(id, date) } else { none }
 }
 
 // The panel whose courtroom has to be told that a deferral took one of its jurors.
@@ -142,6 +171,8 @@ pub spec fn is_outcome(before: Pool, command: Command, drawn: [JurorId], after: 
       and is_draw(before, command.today, name, name, drawn, after)
       and only_extended(before, after, name, drawn)
     :excuse(_, ids) => only_jurors_change and only_moved(before.jurors, after.jurors, ids, :in_pool)
+    :reseat(name, ids) =>
+      only_jurors_change and only_moved(before.jurors, after.jurors, ids, :on_panel(name))
     :serve(_, ids) => only_jurors_change and only_moved(before.jurors, after.jurors, ids, :served)
     :defer(deferred, date) => only_jurors_change and every id: JurorId {
       after.jurors.get(id)

@@ -55,6 +55,7 @@ pub fn parse(line: Str, today: Date) -> Message {
       :request(:draw_for(parse_panel(panel), parse_size(size), parse_panel(other)))
     ["EXTEND", panel, total] => :request(:extend(parse_panel(panel), parse_size(total)))
     ["EXCUSE", panel, _, ..] => :request(:excuse(parse_panel(panel), parse_jurors(words[2..])))
+    ["RESEAT", panel, _, ..] => :request(:reseat(parse_panel(panel), parse_jurors(words[2..])))
     ["DEFER", id, date] => :request(:defer(parse_juror(id), parse_date(date)))
     ["SERVE", panel, _, ..] => :request(:serve(parse_panel(panel), parse_jurors(words[2..])))
     ["CLOSE", panel] => :request(:close(parse_panel(panel)))
@@ -91,6 +92,8 @@ pub spec fn asks_for(words: [[u8]], request: Request) -> Bool {
       and words[2].parse_digits(10) == total
     :excuse(panel, ids) =>
       words.size > 2 and words[0] == "EXCUSE" and words[1] == panel and lists(words[2..], ids)
+    :reseat(panel, ids) =>
+      words.size > 2 and words[0] == "RESEAT" and words[1] == panel and lists(words[2..], ids)
     :defer(id, date) => words.size == 3
       and words[0] == "DEFER"
       and words[1] == id
@@ -119,7 +122,7 @@ spec fn asks_about(words: [[u8]], today: Date, query: Query) -> Bool {
 
 // Any list of jurors in it names someone, and nobody twice.
 pub spec fn is_well_formed(request: Request) -> Bool {
-  if request is :summon(ids) | :excuse(_, ids) | :serve(_, ids) {
+  if request is :summon(ids) | :excuse(_, ids) | :serve(_, ids) | :reseat(_, ids) {
     ids.size > 0 and ids.all_distinct(id => id)
   }
 }
@@ -129,7 +132,7 @@ pub spec fn lists(words: [[u8]], ids: [JurorId]) -> Bool {
 }
 
 fn is_command(word: Str) -> Bool {
-  word is "SUMMON" | "DRAW" | "EXTEND" | "EXCUSE" | "DEFER" | "SERVE" | "CLOSE" | "SEED"
+  word is "SUMMON" | "DRAW" | "EXTEND" | "EXCUSE" | "RESEAT" | "DEFER" | "SERVE" | "CLOSE" | "SEED"
     | "AVAILABLE" | "JUROR" | "PANEL" | "MEMBERS" | "TRIAL" | "LOG"
 }
 

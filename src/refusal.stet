@@ -1,3 +1,4 @@
+import time { Date }
 import ./names { JurorId, PanelName }
 
 // Why a well-formed request was refused. A refused request changes nothing.
@@ -12,6 +13,9 @@ pub type Refusal =
   | not_on_panel(JurorId)
   | already_served(JurorId)
   | on_panel(JurorId, PanelName)
+  | not_drawn(JurorId)
+  | already_seated(JurorId)
+  | deferred(JurorId, Date)
   | date_past
   | pool_full
   | log_full
@@ -29,6 +33,9 @@ pub fn Refusal.words(self) -> Text {
     :not_on_panel(id) => "not-on-panel {id}"
     :already_served(id) => "already-served {id}"
     :on_panel(id, name) => "on-panel {id} {name}"
+    :not_drawn(id) => "not-drawn {id}"
+    :already_seated(id) => "already-seated {id}"
+    :deferred(id, date) => "deferred {id} {date}"
     :date_past => "date-past"
     :pool_full => "pool-full"
     :log_full => "log-full"

@@ -20,6 +20,7 @@ pub type Request =
   | close(panel: PanelName)
   | draw_for(panel: PanelName, size: PanelSize, other: PanelName)
   | extend(panel: PanelName, total: PanelSize)
+  | reseat(panel: PanelName, jurors: List<JurorId>)
 
 // A request with the court's date when it was read. The rules never read the clock, so a command
 // gives the same result whenever it's run again.
@@ -46,7 +47,7 @@ pub fn Receipt.line(self) -> Text {
 // One for the entry, and one for each juror that it lists.
 fn Entry.weight(self) -> Int {
   listed = match @command.request {
-    :summon(jurors) | :excuse(_, jurors) | :serve(_, jurors) => jurors.size
+    :summon(jurors) | :excuse(_, jurors) | :serve(_, jurors) | :reseat(_, jurors) => jurors.size
     :draw(_, _) | :draw_for(_, _, _) | :extend(_, _) => @drawn.size
     :defer(_, _) | :close(_) => 0
   }
@@ -156,6 +157,7 @@ pub fn Term.execute(edit self, command: Command) -> Receipt {
     :draw_for(panel, size, other) => receipt.drawn = @pool.draw(panel, size, other, command.today)
     :extend(panel, total) => receipt.drawn = @pool.extend(panel, total, command.today)
     :excuse(panel, jurors) => @pool.excuse(panel, jurors)
+    :reseat(panel, jurors) => @pool.reseat(panel, jurors, command.today)
     :defer(juror, date) => receipt.off_panel = @pool.defer(juror, date, command.today)
     :serve(panel, jurors) => @pool.serve(panel, jurors)
     :close(panel) => @pool.close(panel)

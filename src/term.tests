@@ -76,6 +76,24 @@ fn Model.late_refusal(self, name: PanelName, ids: [JurorId]) -> Refusal? {
   none
 }
 
+// Why these jurors can't be put back on a panel.
+fn Model.reseat_refusal(self, name: PanelName, ids: [JurorId], today: Date) -> Refusal? {
+  if not @used_names.has(name) { return :no_such_panel(name) }
+  if @closed_panels.has(name) { return :panel_closed(name) }
+  for id in ids {
+    if not @ever_drawn[name].has(id) { return :not_drawn(id) }
+    if @open_panels[name].has(id) { return :already_seated(id) }
+    if @served.has(id) { return :already_served(id) }
+    for other, members in @open_panels {
+      if members.has(id) { return :on_panel(id, other) }
+    }
+
+    if @deferrals.get(id) is some(date) and today < date { return :deferred(id, date) }
+  }
+
+  none
+}
+
 // Returns none for a refusal.
 fn Model.execute(edit self, request: Request, today: Date) -> Receipt? {
   if @draw_refusal(request, today) is not none { return none }
@@ -109,6 +127,11 @@ fn Model.execute(edit self, request: Request, today: Date) -> Receipt? {
       if not ids.all(id => members.has(id)) { return none }
       members.retain(id => not ids.has(id))
       if request is :serve(_, _) { @served.extend(ids) }
+    }
+    :reseat(name, ids) => {
+      if @reseat_refusal(name, ids, today) is not none { return none }
+      members = @ever_drawn[name].filter(id => @open_panels[name].has(id) or ids.has(id))
+      @open_panels[name] = members
     }
     :defer(deferred, date) => {
       if not @summoned.has(deferred) or @served.has(deferred) or date < today { return none }
@@ -148,9 +171,10 @@ fn any_old_request(panel_count: Size) -> Request {
 fn any_request(panel_count: Size) -> Request {
   panel = PanelName("room-{panel_count - Sim.below(3)}")
   other = PanelName("room-{panel_count - Sim.below(5)}")
-  match Sim.below(6) {
+  match Sim.below(7) {
     0 => :draw_for(panel, PanelSize(1 + Sim.below(2)), other)
     1 => :extend(panel, PanelSize(1 + Sim.below(5)))
+    2 => :reseat(panel, any_jurors())
     else => any_old_request(panel_count)
   }
 }
@@ -170,7 +194,7 @@ fn whole_log(term: Term) -> Text {
 test "a term agrees with the model, is the same after it's saved, and replays from its log" {
   simulate(() => {
     var term = Term("spring"), model = Model {}
-    for _ in 0..180 {
+    for _ in 0..210 {
       (today, request) = (any_date(), any_request(model.used_names.size))
       before = term
       receipt: Receipt? = term.execute(Command { today, request }) catch refusal {
@@ -178,6 +202,10 @@ test "a term agrees with the model, is the same after it's saved, and replays fr
         if model.draw_refusal(request, today) is some(expected) { expect refusal == expected }
         if request is :serve(name, ids) and model.closed_panels.has(name) {
           expect refusal == model.late_refusal(name, ids)
+        }
+
+        if request is :reseat(name, ids) {
+          expect refusal == model.reseat_refusal(name, ids, today)
         }
 
         none
