@@ -687,6 +687,32 @@ test "a deferred juror isn't put back until the deferral has ended or been cance
   })
 }
 
+test "when a juror is put back and wanted elsewhere at once, only one of those happens" {
+  with_server(() => {
+    summon_eight()
+    expect_replies("clerk", [
+      ("DRAW lee 3", "OK G C B"),
+      ("EXCUSE lee B", "OK"),
+      ("DRAW cho 2", "OK E B"),
+      ("EXCUSE cho B", "OK"),
+    ])
+
+    (rival, if_reseat_wins, if_rival_wins) = each(
+      ("RESEAT lee B", ("OK", "ERR already-seated B"), ("ERR already-seated B", "OK")),
+      ("RESEAT cho B", ("OK", "ERR on-panel B lee"), ("ERR on-panel B cho", "OK")),
+      ("DRAW day 5", ("OK", "ERR too-few 4"), ("ERR on-panel B day", "OK B A F D H")),
+      ("DEFER B 9999-12-31", ("OK", "OK off-panel lee"), ("ERR deferred B 9999-12-31", "OK")),
+      ("CLOSE lee", ("OK", "OK"), ("ERR panel-closed lee", "OK")),
+    )
+    replies = simulate(only: [], () => {
+      tasks.all(() => send("first", "RESEAT lee B"), () => send("second", rival))
+    })
+
+    expect replies == if_reseat_wins or replies == if_rival_wins
+    expect replay_log("spring").exit_code == 0
+  })
+}
+
 // What the build before late service saved, in base 64, when it was stopped with SIGTERM after
 // SUMMON A B C D E F G H, DRAW lee 5, EXCUSE lee D and CLOSE lee.
 const old_snapshot: Str = """
@@ -751,6 +777,31 @@ test "each panel from before there were trials is a trial by itself" {
     expect send("after", "DRAW cho-2 2 FOR cho") == "OK D C"
     expect replay_log("spring").stdout
       == "lee G C B A F\ncho E A\ncho-2 D C\nMATCH: 3 panels from 7 requests\n"
+  })
+}
+
+// What the build before RESEAT saved, when it was stopped with SIGTERM after
+// SUMMON A B C D E F G H, DRAW lee 3 and EXCUSE lee G C.
+const snapshot_before_reseating: Str = """
+  CgoKCgoKCgoKCgoKCgoKCgoKCgoKCgoKCgoKCgoKCgoKCgoKCgoKCgoKCgoKCjMwNDY4MjYyMjIgIzIgMzE5Cgox
+  NTMwMjA2MjQ1IDAgU4QAAABuRJde6AKjApYx69lggr0wGDcZWVHBU5VoQUFBQkFDQURBRUFGQUdBSGNBR0FDQUKC
+  vTAYNxlZUcKYXENsZWUDYIK9MBg3GVlRwq9lQ2xlZWJBR0FDEISEEVMTYaPp7ABiQ2xlZYQQFZYxuX76sgFjQUdB
+  Q0FC4GBwQUGCztYq+uDAJulBQoLO1ir64MHqPENsZWVBQ4LO1ir64MAm6UFEgs7WKvrgwCbpQUWCztYq+uDAJulB
+  RoLO1ir64MAm6UFHgs7WKvrgwCbpQUiCztYq+uDAJulGc3ByaW5nCgoyMTg0MjEzNDk2IDEgCg==
+  """
+
+test "a juror can be put back on a panel from before there was RESEAT" {
+  with_saved_term(snapshot_before_reseating, () => {
+    expect send("clerk", "RESEAT lee G") == "OK"
+    expect_replies("clerk", [("MEMBERS lee", "OK G B"), ("DRAW cho 2", "OK E A")])
+    expect replay_log("spring").stdout == "lee G C B\ncho E A\nMATCH: 2 panels from 5 requests\n"
+  })
+}
+
+test "a juror can be put back on a panel from before there were trials" {
+  with_saved_term(snapshot_before_trials, () => {
+    expect_replies("clerk", [("RESEAT lee C", "OK"), ("MEMBERS lee", "OK G C B")])
+    expect replay_log("spring").exit_code == 0
   })
 }
 
@@ -823,6 +874,28 @@ test "whatever fails, a draw for a trial that's sent again is carried out once" 
     start([])
     expect send("after", "DRAW lee-3 3 FOR lee") == "OK F D H"
     expect replay_log("spring").exit_code == 0
+  })
+}
+
+test "whatever fails, a RESEAT that's sent again is carried out once, for all of its jurors" {
+  with_server(() => {
+    summon_eight()
+    expect_replies("clerk", [("DRAW lee 3", "OK G C B"), ("EXCUSE lee G B", "OK")])
+    reply = simulate(() => send("clerk", "RESEAT lee B G"))
+
+    wait(1m)
+    retry = send("retry", "RESEAT lee B G")
+    match reply {
+      "OK" => expect retry == "ERR already-seated B"
+      "ERR down" => expect retry == "OK"
+      "ERR unconfirmed" | "" => expect retry is "ERR already-seated B" | "OK"
+      else => panic("the request got {reply}")
+    }
+
+    power_loss()
+    start([])
+    expect send("after", "MEMBERS lee") == "OK G C B"
+    expect logged_requests()[3..] == ["RESEAT lee B G"]
   })
 }
 
