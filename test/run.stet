@@ -40,6 +40,38 @@ fn main() {
 
   serve_largest_panel_late(program, port)
   draw_largest_trial(program, port)
+  reseat_largest_panel(program, port)
+}
+
+// In a term of its own, the whole pool is excused and put back until that has filled the log.
+fn reseat_largest_panel(program: Str, port: net.Port) {
+  first_server = start_server(program, port, "reseat")
+  members = as_clerk(port, clerk => {
+    fill_pool(edit clerk)
+    drawn = draw(edit clerk, "all", pool_size)
+    for _ in 0..4 {
+      for batch in drawn.reversed().chunks(1_980) {
+        expect_reply(edit clerk, "EXCUSE all {batch.join(" ")}", "OK")
+        expect_reply(edit clerk, "RESEAT all {batch.join(" ")}", "OK")
+      }
+    }
+
+    drawn
+  })
+
+  stop_server(first_server)
+
+  second_server = start_server(program, port, "reseat")
+  as_clerk(port, clerk => {
+    expect_reply(edit clerk, "RESEAT all {members[0]}", "ERR log-full")
+    expect_reply(edit clerk, "MEMBERS all", "OK {members.join(" ")}")
+    save_log(edit clerk, 460)
+  })
+
+  stop_server(second_server)
+
+  expected = "all {members.join(" ")}\nMATCH: 1 panel from 460 requests"
+  if replay_log(program).lines() != expected.lines() { panic("the reseating's replay is wrong") }
 }
 
 // In a term of its own, one trial draws the whole pool, though everyone is sent back.
