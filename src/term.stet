@@ -148,6 +148,17 @@ pub fn Term.execute(edit self, command: Command) -> Receipt {
     }
   }
 
+  // Whatever the command, a juror only joins a panel that has drawn them, and never from another
+  // panel, after serving or before their deferral date.
+  claim every id: JurorId {
+    if @pool.place_of(id) is some(:on_panel(name)) and (old @pool).place_of(id) != :on_panel(name) {
+      @pool.panels.get(name) is some(panel)
+        and panel.drawn.has(id)
+        and (old @pool).jurors.get(id) is some(was)
+        and pool.may_be_drawn(was, command.today)
+    }
+  }
+
   if @log_weight >= max_log_weight { fail Refusal.log_full }
 
   var receipt = Receipt {}
