@@ -8,7 +8,7 @@ A TCP server from which clerks draw jury panels. It carries out requests one at 
     tmp/main serve --listen 127.0.0.1:7000 --data data --seed spring --zone America/Chicago
 
 A data folder holds one term, and keeps the seed that it began with. `--zone` is the court's time zone, which decides when a deferral date begins.
-Stop it with SIGTERM before an upgrade, since a new build won't recover from an old one's crash. Don't force it with `DATA_NEW_RULES=1`, which could carry out a `SERVE` that the old build had refused. A build from before there were trials can't read what this one saves, so copy the folder first if you may want to go back.
+Stop it with SIGTERM before an upgrade, since a new build won't recover from an old one's crash. Don't force it with `DATA_NEW_RULES=1`, which could carry out a `SERVE` that the old build had refused. A build from before there were trials can't read what this one saves, and one from before `RESEAT` can't once that has been used, so copy the folder first if you may want to go back.
 
 Any client that sends lines will do. In another terminal, with bash alone:
 
@@ -60,7 +60,7 @@ A juror's ID has up to 32 capitals, digits and hyphens. A panel's name has up to
 | `unknown-command`, `line-too-long`, `busy`, `down` | The line is blank or isn't a command, it's over 64 KB, the server has no room for the connection, or it can't save. The connection is closed |
 | `unconfirmed` | The request may or may not have been saved. The connection is closed |
 
-Apart from `unconfirmed`, an `ERR` means that nothing changed. A line that gets no reply may or may not have been carried out. If a `DRAW` gets `unconfirmed` or no reply, send it again with the same name. It can't draw a second panel, and if it gets `panel-exists`, `PANEL` shows the first. An `EXTEND` can be sent again with the same total, and if it gets `already-drawn`, `PANEL` shows who was added.
+Apart from `unconfirmed`, an `ERR` means that nothing changed. A line that gets no reply may or may not have been carried out. If a `DRAW` gets `unconfirmed` or no reply, send it again with the same name. It can't draw a second panel, and if it gets `panel-exists`, `PANEL` shows the first. An `EXTEND` can be sent again with the same total, and if it gets `already-drawn`, `PANEL` shows who was added. So can a `RESEAT`, which gets `already-seated` if the first went through.
 
 ## When a jury wasn't recorded
 
@@ -112,12 +112,32 @@ The log has the top-up as `EXTEND cho 5 = G F`. To check it by hand, count the l
     G
     F
 
+## When a juror has to be put back
+
+If a strike is overturned, or the wrong juror was excused, use `RESEAT` while the panel is still open. They're then a member like the rest. It isn't a draw, so it takes no draw's number, and changes neither what `PANEL` lists nor the total that `EXTEND` counts. Going on from above:
+
+    $ printf 'MEMBERS cho\nRESEAT cho B\nMEMBERS cho\n' >&3
+    $ head -n 3 <&3
+    OK E A G F
+    OK
+    OK E B A G F
+
+It's done for all of the jurors named or for none, and a refusal names the first who can't be put back:
+
+| After `ERR` | Meaning |
+|-|-|
+| `not-drawn juror` | This panel never drew them, even if another panel of its trial did |
+| `already-seated juror` | They're on this panel now |
+| `on-panel juror panel` | They're now on that open panel, whose clerk has to send them back first |
+| `already-served juror` | They've been recorded as serving, for this panel or another |
+| `deferred juror date` | They're deferred to that date. If the court has withdrawn the deferral, defer them to today first |
+
 ## Limits
 
 - There's no sign-in, so keep the port on the court's own network. Anyone who can reach it acts as a clerk, and the log doesn't say who sent a request.
 - The seed is announced, so anyone who knows the pool can predict the draws. Fix the jurors' IDs before you announce the seed, since it's easy to find an ID that will be drawn first. A clerk could also steer a draw by first drawing, summoning or deferring, which the log would show.
 - The log isn't signed, so compare it with the office's own records. A replay shows that a log agrees with the seed, and it would still match with its last draws dropped, a panel renamed, or a `FOR` that made no difference taken out.
-- An excused juror is never drawn again for that trial, but any other can draw them. A plain `DRAW` begins a new trial whatever its name, so use `EXTEND` or `DRAW … FOR` for the same case. Trials can't be joined afterward, and each panel from before there were trials is one by itself. To keep someone out for the term, defer them past its end.
+- An excused juror is never drawn again for that trial, though `RESEAT` can put them back, and any other trial can draw them. A plain `DRAW` begins a new trial whatever its name, so use `EXTEND` or `DRAW … FOR` for the same case. Trials can't be joined afterward, and each panel from before there were trials is one by itself. To keep someone out for the term, defer them past its end.
 - Recorded service is final, and a closed panel never reopens.
 - Once the log is full, nothing can be changed, and open panels can't be closed. A panel can be any size, so nine draws of a whole pool of 100,000 fill it, where 1,500 panels of 60 use under a third.
 - If the disk damages the end of the journal after a crash, the server starts with a warning and without those requests, even ones that it had confirmed.
@@ -133,8 +153,10 @@ Requests
 - Until the log is full, a `DRAW` or an `EXTEND` gives exactly the number needed, or is refused with the first reason that applies. `too-few` has the number eligible, and `already-drawn` the number drawn for the panel.
 - A draw takes the eligible jurors with the lowest tickets, lowest first. It never takes a juror who is on an open panel, has served or is deferred to a later date, and never takes anyone twice.
 - A draw never takes a juror whom its trial has already drawn. So from the start of term, no juror is drawn twice for one trial, and each draw's number is its place among the log's draws. Neither is checked again when a saved term is loaded.
-- A summons adds only the jurors named, and excusing, serving and deferring affect only those named. A deferred juror can be drawn from that date, and only another deferral changes it. No juror is ever lost, and service is final.
-- Only a `DRAW` adds a panel, and it adds one, which begins a trial or joins the one named and never leaves it. Only an `EXTEND` adds jurors to a panel, and they go after its earlier ones. Closing a panel marks it closed for good, and returns everyone who is still on it, and nobody else.
+- Until the log is full, `RESEAT` puts back those named if the panel is open and drew them all, and none is on an open panel, has served or is deferred to a later date. Otherwise it's refused because the panel is missing or closed, or else for the first who can't be put back, with the first reason that applies. It takes no draw's number, and doesn't change what `PANEL` lists.
+- Whatever the request, a juror only joins a panel that has drawn them, and never straight from another, after serving or before their deferral date.
+- A summons adds only the jurors named, and excusing, putting back, serving and deferring affect only those named. A deferred juror can be drawn from that date, and only another deferral changes it. No juror is ever lost, and service is final.
+- Only a `DRAW` adds a panel, and it adds one, which begins a trial or joins the one named and never leaves it. Only an `EXTEND` adds to the jurors drawn for a panel, and they go after its earlier ones. Closing a panel marks it closed for good, and returns everyone who is still on it, and nobody else.
 - A closed panel remembers just who was on it when it closed, and never changes again. `SERVE` on it records those named if it remembers them all and none has served or is on an open panel. Otherwise it's refused for the first who can't be recorded, with the first reason that applies.
 - Only `SERVE` records a juror as serving, and never while they're on another open panel. It's always for a panel that drew them. That last part is proved from the start of term and through an upgrade, but isn't checked again when a saved term is loaded.
 - Upgrading an older term keeps its seed, its log, its jurors, and each panel as it was drawn, open or closed. Working out who was on the closed ones is only tested.
@@ -157,9 +179,9 @@ A challenge
 - The words after `ERR` when a request is refused, and what `replay` prints.
 - That clerks who act at the same time get what they would in turn.
 - That a term comes back as it was after a restart or an upgrade, and that confirmed requests survive a crash, a power cut or a full disk.
-- Working out from an older term's log who was on each panel when it closed, and that each of its panels loads as a trial by itself.
+- Working out from an older term's log who was on each panel when it closed, and that each of its panels loads as a trial by itself, and can have jurors put back.
 - That each juror is equally likely to be drawn.
-- The largest term, on real sockets. A draw from 100,000 jurors takes about 60 ms, even for a trial that has drawn most of them, and as long again in a replay, so 1,500 of them replay in over a minute. A full log takes 200 to 650 MB of memory.
+- The largest term, on real sockets. A draw from 100,000 jurors takes about 60 ms, even for a trial that has drawn most of them, and as long again in a replay, so 1,500 of them replay in over a minute. A `RESEAT` on a panel of 100,000 takes under 10 ms. A full log takes 200 to 650 MB of memory.
 
 Random terms are also compared with a plain model.
 
