@@ -28,7 +28,7 @@ The ticket for `RESEAT` doesn't say what happens to a juror who is no longer fre
 - A deferral takes a juror off an open panel whatever its date, even today's, and the reply then names that panel.
 - `EXTEND` is refused with the first that applies of `no-such-panel`, `panel-closed`, `already-drawn` and `too-few`, and `DRAW … FOR` with the first of `panel-exists`, `no-such-panel` and `too-few`. As for any request, `log-full` comes before those.
 - `RESEAT` is refused with `no-such-panel` or `panel-closed`, or else for the first juror in the line who can't be put back. `not-drawn` comes before any other reason about that juror.
-- `RESEAT` takes a juror however they left, even if they've since been on other panels and come back, or had a deferral that has ended or been canceled.
+- `RESEAT` takes a juror who was excused or deferred off the panel, even if they've since been on other panels and come back. Any deferral must have ended or been canceled.
 - Jurors can be summoned at any time in the term.
 - A deferral replaces any earlier one, even with an earlier date. Its date can't be before today, and deferring to today cancels it.
 - A request's date is the court's date when the server starts on it, by that machine's clock and the `--zone` that it was last started with. If the clock is set back to before a deferral date, that deferral holds again.
