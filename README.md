@@ -144,39 +144,57 @@ It's done for all of the jurors named or for none, and a refusal names the first
 
 ## What's proved
 
-The proofs cover reading a request's line, the function that the server calls to carry it out, the function that answers queries, and the replay. They stop at the connection, the clock and the disk, and they assume that memory doesn't run out. src/promises.stet says what each request has to do.
+The proofs cover reading a request's line, carrying it out, answering a query, and the replay. They stop at the connection, the clock and the disk, and they assume that memory doesn't run out. src/promises.stet says what each request has to do.
 
-Requests
-- A line is read as a request or a query just when it spells that one.
+Two things apply throughout. Where a rule says that a request is carried out, or why it's refused, it assumes that the log isn't full. And a rule marked † is proved from the start of term, but isn't checked again when a saved term is loaded, so after a restart it relies on the term coming back as it was.
+
+Any request
+- A line is read as a request or a query if it's a correct way to write that one, and never otherwise.
 - Reading a line, carrying out a request and replaying a log always finish, and never crash.
-- Until the log is full, every valid request is carried out. Any other is refused for a reason that's true, and changes nothing. `pool-full` and `log-full` come only at the limits above.
-- Until the log is full, a `DRAW` or an `EXTEND` gives exactly the number needed, or is refused with the first reason that applies. `too-few` has the number eligible, and `already-drawn` the number drawn for the panel.
-- A draw takes the eligible jurors with the lowest tickets, lowest first. It never takes a juror who is on an open panel, has served or is deferred to a later date, and never takes anyone twice.
-- A draw never takes a juror whom its trial has already drawn. So from the start of term, no juror is drawn twice for one trial, and each draw's number is its place among the log's draws. Neither is checked again when a saved term is loaded.
-- Until the log is full, `RESEAT` puts back those named if the panel is open and drew them all, and none is on an open panel, has served or is deferred to a later date. Otherwise it's refused because the panel is missing or closed, or else for the first who can't be put back, with the first reason that applies. It takes no draw's number, and doesn't change what `PANEL` lists.
-- Whatever the request, a juror only joins a panel that has drawn them, and never straight from another, after serving or before their deferral date.
-- A summons adds only the jurors named, and excusing, putting back, serving and deferring affect only those named. A deferred juror can be drawn from that date, and only another deferral changes it. No juror is ever lost, and service is final.
-- Only a `DRAW` adds a panel, and it adds one, which begins a trial or joins the one named and never leaves it. Only an `EXTEND` adds to the jurors drawn for a panel, and they go after its earlier ones. Closing a panel marks it closed for good, and returns everyone who is still on it, and nobody else.
-- A closed panel remembers just who was on it when it closed, and never changes again. `SERVE` on it records those named if it remembers them all and none has served or is on an open panel. Otherwise it's refused for the first who can't be recorded, with the first reason that applies.
-- Only `SERVE` records a juror as serving, and never while they're on another open panel. It's always for a panel that drew them. That last part is proved from the start of term and through an upgrade, but isn't checked again when a saved term is loaded.
-- Upgrading an older term keeps its seed, its log, its jurors, and each panel as it was drawn, open or closed. Working out who was on the closed ones is only tested.
+- A well-formed request is carried out if the rules allow it. Otherwise it's refused for a reason that's true, and changes nothing. `pool-full` and `log-full` come only at the limits above.
+- `SUMMON`, `EXCUSE`, `RESEAT`, `SERVE` and `DEFER` affect only the jurors named. No juror is ever lost.
+- A juror only joins a panel that has drawn them. They never join one while they're on another, after serving or before their deferral date.
+- A deferral stops keeping a juror out of draws on its date, and only another deferral changes it.
+
+Draws
+- A `DRAW` or an `EXTEND` gives exactly the number needed, or is refused with the first reason that applies. `too-few` has the number eligible, and `already-drawn` the number drawn for the panel.
+- A draw takes the eligible jurors with the lowest tickets, lowest first, and nobody twice.
+- No juror is drawn twice for one trial. †
+- Each draw's number is its place among the log's draws. †
+- Only a `DRAW` adds a panel. That panel begins a trial or joins the one named, and never leaves it.
+- Only an `EXTEND` adds to the jurors drawn for a panel, and they go after its earlier ones.
+
+Putting jurors back
+- `RESEAT` puts back those named if the panel is open and drew them all, and none is on an open panel, has served or is deferred to a later date.
+- Otherwise the refusal says that the panel is missing or closed, or names the first juror who can't be put back, with the first reason that applies.
+- It takes no draw's number, and doesn't change what `PANEL` lists.
+
+Closing and serving
+- `CLOSE` returns everyone who is still on the panel to the pool, and nobody else. The panel remembers just who they were, and never changes again.
+- `SERVE` on a closed panel records those named if it remembers them all, and none has served or is on an open panel. Otherwise the refusal names the first who can't be recorded, with the first reason that applies.
+- Only `SERVE` records a juror as serving, and never while they're on another open panel. Service is final.
+- A juror is only recorded as serving for a panel that drew them. †
 
 What a clerk is shown
-- A request that's carried out gets `OK`, followed by the jurors that it drew, or by `off-panel` and the panel just when a deferral took a juror off one.
-- `MEMBERS` never shows a juror on two panels, or anyone on a closed one.
-- It shows each juror who is on the panel, once, in the order drawn. That's proved of a new term and after each request, but isn't checked again when a saved term is loaded.
+- A request that's carried out gets `OK`, followed by any jurors that it drew. A deferral's reply names a panel if it took the juror off that panel, and never otherwise.
+- `MEMBERS` never shows a juror on two panels at once, or anyone on a closed one.
+- `MEMBERS` shows each juror who is on the panel, once, in the order drawn. †
 - `AVAILABLE` gives the number who could be drawn, for a new trial or for the panel's. `TRIAL` gives just that trial's panels, in the order opened. `JUROR` and `PANEL` give the true state of a juror or a panel, or say that there's no such one. `SEED` gives the term's seed.
 
 A challenge
-- Every request that's carried out is added to the log with the jurors that it drew, and no entry is ever changed. The parts of a reply to `LOG` add up to the whole log.
-- After any requests from the start of term, that reply replays with the term's seed, and gives the same panels, member for member and in the same order.
-- A replay accepts a log only if a server with that seed would have logged just those entries. So it rejects a panel that the seed doesn't give, and a request that would have been refused. That doesn't show that the log is the court's own (see Limits).
+- Every request that's carried out is added to the log with the jurors that it drew, and no entry is ever changed. `LOG` gives all of it.
+- That reply replays with the term's seed, and gives the same panels, member for member and in the same order. † If an earlier build began the term, this is only tested.
+- A replay accepts a log only if a server with that seed would have logged just those entries, on the dates that they give. So it rejects a panel that the seed doesn't give, and a request that would have been refused. It can't show that those dates are true, or that the log is the court's own (see Limits).
+
+An upgrade
+- Only one step is proved. A term from before `SERVE` worked on closed panels is converted once it has been read, and that keeps its seed, its log, its jurors, and each panel as it was drawn, open or closed. Reading what any earlier build saved is only tested.
 
 ## What's only tested
 
 - The connection: splitting what arrives into lines, passing each to the proved code, and sending the reply, or `ERR busy` when there's no room.
 - Working out the court's date, on which every deferral depends.
-- The words after `ERR` when a request is refused, and what `replay` prints.
+- The words after `ERR` when a request is refused, and which reason a malformed line gets.
+- What `replay` prints, and its exit code.
 - That clerks who act at the same time get what they would in turn.
 - That a term comes back as it was after a restart or an upgrade, and that confirmed requests survive a crash, a power cut or a full disk.
 - Working out from an older term's log who was on each panel when it closed, and that each of its panels loads as a trial by itself, and can have jurors put back.
