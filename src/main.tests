@@ -77,6 +77,21 @@ test "a line that isn't a command closes the connection, and the lines after it 
   })
 }
 
+test "two commands that are joined by a carriage return are refused, and summon nobody" {
+  with_server(() => {
+    summon_eight()
+    expect_replies("clerk", [
+      ("DRAW lee 3", "OK G C B"),
+      ("SUMMON I\rSUMMON J\r", "ERR carriage-return"),
+      ("SERVE lee G \rC", "ERR carriage-return"),
+      ("JUROR SUMMON", "ERR no-such-juror SUMMON"),
+      ("AVAILABLE", "OK 5"),
+      ("SUMMON I\r J\r", "OK"),
+      ("\rAVAILABLE\r\r", "OK 7"),
+    ])
+  })
+}
+
 test "a shutdown doesn't wait for an idle clerk" {
   with_server(() => {
     expect send("office", "SUMMON A") == "OK"
