@@ -34,6 +34,9 @@ pub fn parse(line: Str, today: Date) -> Message {
   claim never panics
   claim terminates
 
+  // Two commands that are joined by just a carriage return are never read as one.
+  claim if is_joined(line.bytes) { fails }
+
   // A line is read as a request just when it asks for that request.
   claim if succeeds and result is :request(request) { asks_for(line.bytes.word_list(), request) }
   claim if succeeds and result is :request(request) { is_well_formed(request) }
@@ -69,6 +72,15 @@ pub fn parse(line: Str, today: Date) -> Message {
     ["LOG"] => :query(:log)
     [word, ..] if is_command(word) => fail Malformed.wrong_arguments
     else => fail Malformed.unknown_command
+  }
+}
+
+// A carriage return comes straight before a word that isn't the line's first.
+spec fn is_joined(line: [u8]) -> Bool {
+  any at in 1..line.size {
+    line[at - 1] == '\r'
+      and not line[at].is_space()
+      and any earlier in 0..at { not line[earlier].is_space() }
   }
 }
 
