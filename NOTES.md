@@ -19,6 +19,7 @@ The ticket for `RESEAT` doesn't say what happens to a juror who is no longer fre
 10. No juror is ever drawn twice for one trial, however they left its panel. Putting them back isn't a draw.
 11. A juror is only ever put back on a panel that drew them.
 12. A refused request changes nothing.
+13. Two commands that are joined by just a carriage return are never carried out as one.
 
 ## Other rules
 - Juror IDs and panel names are compared exactly. A panel's name can't be used again, even after it's closed.
@@ -33,4 +34,5 @@ The ticket for `RESEAT` doesn't say what happens to a juror who is no longer fre
 - A deferral replaces any earlier one, even with an earlier date. Its date can't be before today, and deferring to today cancels it.
 - A request's date is the court's date when the server starts on it, by that machine's clock and the `--zone` that it was last started with. If the clock is set back to before a deferral date, that deferral holds again.
 - A line that's cut off by a lost connection isn't run, and whole lines that were still waiting may not be.
+- `carriage-return` is only for a clerk's line. In a log that's replayed, any carriage return between a request's words counts as a space.
 - Refused requests aren't in the log.

@@ -47,6 +47,8 @@ A request is one line of words, and its reply is `OK …` or `ERR reason …`. A
 
 A *trial* is a group of panels. A juror is *eligible* for it if they're available and none of its panels has ever drawn them, however they left. A trial only draws eligible jurors, and other trials can still draw the rest.
 
+A line ends with a line feed. Tabs and carriage returns count as spaces, except that a line is refused if a carriage return comes straight before any word but the first, since that may be two commands.
+
 A juror's ID has up to 32 capitals, digits and hyphens. A panel's name has up to 64 letters, digits and `-_.:/`.
 
 | After `ERR` | Meaning |
@@ -54,6 +56,7 @@ A juror's ID has up to 32 capitals, digits and hyphens. A panel's name has up to
 | `too-few n` | The draw was refused, because only n jurors are eligible |
 | `already-drawn n` | n jurors have been drawn for the panel, and the total isn't above that |
 | `already-summoned juror`, `already-served juror`, `no-such-juror juror`, `not-on-panel juror`, `on-panel juror panel`, `not-drawn juror`, `already-seated juror`, `deferred juror date`, `panel-exists panel`, `panel-closed panel`, `no-such-panel panel`, `date-past` | The request doesn't fit the pool as it is |
+| `carriage-return` | A carriage return comes straight before a word that isn't the first. Only `line-too-long` and `unknown-command` come before this reason |
 | `wrong-arguments`, `bad-juror`, `bad-panel`, `bad-size`, `bad-date`, `repeated-juror juror` | The request is malformed |
 | `pool-full` | The term would have over 100,000 jurors |
 | `log-full` | The log's entries and the jurors that they list have reached a million in all. The term can still be read, but not changed |
@@ -149,7 +152,7 @@ The proofs cover reading a request's line, carrying it out, answering a query, a
 Two things apply throughout. Where a rule says that a request is carried out, or why it's refused, it assumes that the log isn't full. And a rule marked † is proved from the start of term, but isn't checked again when a saved term is loaded, so after a restart it relies on the term coming back as it was.
 
 Any request
-- A line is read as a request or a query if it's a correct way to write that one, and never otherwise.
+- A line is read as a request or a query if it's a correct way to write that one, and never otherwise. One with a carriage return straight before any word but the first is never read as either.
 - Reading a line, carrying out a request and replaying a log always finish, and never crash.
 - A well-formed request is carried out if the rules allow it. Otherwise it's refused for a reason that's true, and changes nothing. `pool-full` and `log-full` come only at the limits above.
 - `SUMMON`, `EXCUSE`, `RESEAT`, `SERVE` and `DEFER` affect only the jurors named. No juror is ever lost.

@@ -50,7 +50,7 @@ pub fn parse(number: Int, line: Str) -> Entry? {
   (date, rest) = (try line.strip_prefix("{number} ")).cut(' ')
   today = try Date.parse(date)
   (request_text, panel_text) = (try rest).cut('=')
-  message = protocol.parse(request_text, today) catch _ { return none }
+  message = protocol.parse_words(request_text, today) catch _ { return none }
   :request(request) = message else return none
   drawn = protocol.parse_jurors((panel_text else "").words().list()) catch _ { return none }
   Entry { command: Command { today, request }, drawn }

@@ -10,6 +10,7 @@ pub type Message = request(Request) | query(Query)
 // Why a line couldn't be parsed.
 pub type Malformed =
   | unknown_command
+  | carriage_return
   | wrong_arguments
   | bad_juror
   | bad_panel
@@ -21,6 +22,7 @@ pub type Malformed =
 pub fn Malformed.words(self) -> Text {
   match self {
     :unknown_command => "unknown-command"
+    :carriage_return => "carriage-return"
     :wrong_arguments => "wrong-arguments"
     :bad_juror => "bad-juror"
     :bad_panel => "bad-panel"
@@ -36,6 +38,33 @@ pub fn parse(line: Str, today: Date) -> Message {
 
   // Two commands that are joined by just a carriage return are never read as one.
   claim if is_joined(line.bytes) { fails }
+
+  // Any other line is read as a request or a query just when its words ask for that.
+  claim if not is_joined(line.bytes) {
+    if parse_words(line, today) returns message { succeeds and result == message } else { fails }
+  }
+
+  if has_return_before_word(line.trim_start())
+      and line.words().first() is some(word)
+      and is_command(word) {
+    fail Malformed.carriage_return
+  }
+
+  parse_words(line, today)
+}
+
+fn has_return_before_word(text: [u8]) -> Bool {
+  for at in 1..text.size {
+    if text[at - 1] == '\r' and not text[at].is_space() { return true }
+  }
+
+  false
+}
+
+// Reads a line however its words are spaced.
+pub fn parse_words(line: Str, today: Date) -> Message {
+  claim never panics
+  claim terminates
 
   // A line is read as a request just when it asks for that request.
   claim if succeeds and result is :request(request) { asks_for(line.bytes.word_list(), request) }

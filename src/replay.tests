@@ -13,6 +13,7 @@ test "a true log gives its panels again, with either kind of line ending" {
   expect term.pool.panels.values().map(panel => panel.drawn.join("")) == ["GCB", "BA"]
 }
 
+expect replay("spring", log.replace("lee B", "lee\rB")) == replay("spring", log)
 expect replay("spring", "OK 0\n").log.is_empty()
 expect replay("autumn", log) fails Discrepancy.other_panel(2, ["E", "C", "A"])
 
