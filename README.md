@@ -8,6 +8,7 @@ A TCP server from which clerks draw jury panels. It carries out requests one at 
     tmp/main serve --listen 127.0.0.1:7000 --data data --seed spring --zone America/Chicago
 
 A data folder holds one term, and keeps the seed that it began with. `--zone` is the court's time zone, which decides when a deferral date begins.
+The shell may change a seed that has punctuation, so enter it with `read -r seed` and pass `--seed="$seed"`, as a challenger does below. `SEED` shows the one that the server got.
 Stop it with SIGTERM before an upgrade, since a new build won't recover from an old one's crash. Don't force it with `DATA_NEW_RULES=1`, which could carry out a `SERVE` that the old build had refused. A build from before there were trials can't read what this one saves, and one from before `RESEAT` can't once that has been used, so copy the folder first if you may want to go back.
 
 Any client that sends lines will do. In another terminal, with bash alone:
@@ -81,9 +82,13 @@ It's done for all of the jurors named or for none, and a refusal names the first
 
 Save the log, and replay it with the announced seed. The replay needs no server, and exits with 1 at the first entry that doesn't match.
 
+Here and in the checks by hand, `read -r seed` waits for you to type the seed. Type it exactly as it was announced, with no quotes added, and don't put it in the command itself, where the shell could change it.
+
     $ echo LOG >&3
     $ (read -r ok count; echo "$ok $count"; head -n "$count") <&3 > term.log
-    $ tmp/main replay --seed spring term.log
+    $ read -r seed
+    spring
+    $ tmp/main replay --seed="$seed" term.log
     lee G C B
     MATCH: 1 panel from 4 requests
 
@@ -91,7 +96,9 @@ It prints each panel once, in the order opened, with all of its jurors as `PANEL
 
 A draw can also be checked without this program. Each `DRAW` and `EXTEND` in the log is one draw, and they're numbered from 1 through the term. In the nth, each eligible juror's ticket is the SHA-256 digest of `seed n juror`. It takes those with the lowest tickets, lowest first.
 
-    $ for j in A B C D E F G H; do echo "$(printf "spring 1 $j" | sha256sum) $j"; done | sort | head -3 | cut -c69-
+    $ read -r seed
+    spring
+    $ for j in A B C D E F G H; do echo "$(printf %s "$seed 1 $j" | sha256sum) $j"; done | LC_ALL=C sort | head -3 | cut -c69-
     G
     C
     B
@@ -111,7 +118,9 @@ Top up an open panel with `EXTEND`. Its total counts everyone who was ever drawn
 
 The log has the top-up as `EXTEND cho 5 = G F`. To check it by hand, count the log's lines that have an `=`, up to and including that one, which makes it draw 3. Then list who was eligible. C had served, and this trial had already drawn E, B and A, so B is left out though they were back in the pool. Anyone who was deferred or on another open panel would be left out too.
 
-    $ for j in D F G H; do echo "$(printf "spring 3 $j" | sha256sum) $j"; done | sort | head -2 | cut -c69-
+    $ read -r seed
+    spring
+    $ for j in D F G H; do echo "$(printf %s "$seed 3 $j" | sha256sum) $j"; done | LC_ALL=C sort | head -2 | cut -c69-
     G
     F
 
@@ -201,6 +210,7 @@ An upgrade
 - That clerks who act at the same time get what they would in turn.
 - That a term comes back as it was after a restart or an upgrade, and that confirmed requests survive a crash, a power cut or a full disk.
 - Working out from an older term's log who was on each panel when it closed, and that each of its panels loads as a trial by itself, and can have jurors put back.
+- That the commands above for a replay and for both checks by hand agree with the server, for each character that a seed can have.
 - That each juror is equally likely to be drawn.
 - The largest term, on real sockets. A draw from 100,000 jurors takes about 60 ms, even for a trial that has drawn most of them, and as long again in a replay, so 1,500 of them replay in over a minute. A `RESEAT` on a panel of 100,000 takes under 10 ms. A full log takes 200 to 650 MB of memory.
 
