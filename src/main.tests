@@ -1040,6 +1040,35 @@ test "a replay that fails says why" {
   })
 }
 
+fn replay_text(log: Str) -> (Int?, Text) {
+  var outcome: (Int?, Text) = (none, "")
+  scenarios.run(main, autostart: false, () => {
+    write_file("term.log", log)
+    ended = run_command("replay --seed spring term.log")
+    outcome = (ended.exit_code, ended.stdout)
+  })
+
+  outcome
+}
+
+test "a replay points out a date that hides an early draw, and a mismatch has no warning" {
+  log = """
+    OK 5
+    1 2027-01-07 SUMMON A
+    2 2027-01-07 DEFER A 2027-03-01
+    3 2027-03-01 DRAW lee 1 = A
+    4 2027-01-07 CLOSE lee
+    5 2027-01-08 SUMMON B
+
+    """
+  warning = "WARNING: entry 4 goes back from 2027-03-01 to 2027-01-07"
+  expect replay_text(log) == (0, "lee A\n{warning}\nMATCH: 1 panel from 5 requests\n")
+  expect replay_text(log.replace("3 2027-03-01", "3 2027-01-07"))
+    == (1, "MISMATCH: entry 3 would have been refused: too-few 0\n")
+  expect replay_text(log.replace("SUMMON B", "SUMMON A"))
+    == (1, "MISMATCH: entry 5 would have been refused: already-summoned A\n")
+}
+
 // Sends all of the text, and only then reads all of the replies. `write_bytes` won't do for this,
 // since it stops sending after a few seconds.
 fn send_then_read(text: Str) -> Text {
