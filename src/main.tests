@@ -1069,6 +1069,24 @@ test "a replay points out a date that hides an early draw, and a mismatch has no
     == (1, "MISMATCH: entry 5 would have been refused: already-summoned A\n")
 }
 
+test "a replay warns of just the entries that are dated before the one above, in order" {
+  calendar = ["2026-12-31", "2027-01-30", "2027-01-31", "2027-02-01"]
+  requests = ["SUMMON A", "DRAW lee 1 = A", "CLOSE lee", "DRAW cho 1 = A"]
+  var entries = "", warnings = "", above = 0
+  for at, request in requests {
+    day = each(0..4)
+    entries.add("{at + 1} {calendar[day]} {request}\n")
+    if day < above {
+      warnings.add("WARNING: entry {at + 1} goes back from {calendar[above]} to {calendar[day]}\n")
+    }
+
+    above = day
+  }
+
+  expect replay_text("OK 4\n{entries}")
+    == (0, "lee A\ncho A\n{warnings}MATCH: 2 panels from 4 requests\n")
+}
+
 // Sends all of the text, and only then reads all of the replies. `write_bytes` won't do for this,
 // since it stops sending after a few seconds.
 fn send_then_read(text: Str) -> Text {
