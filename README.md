@@ -94,6 +94,12 @@ Here and in the checks by hand, `read -r seed` waits for you to type the seed. T
 
 It prints each panel once, in the order opened, with all of its jurors as `PANEL` lists them.
 
+If the log matches, each entry that's dated before the one just above it gets a line between the panels and `MATCH`, and the exit code is still 0:
+
+    WARNING: entry 4 goes back from 2027-03-01 to 2027-01-07
+
+A true log can go back, when the server's clock or zone is put right. But so can one whose dates were changed, to hide that a deferred juror was drawn early. So check the dates of that entry and those above it against the office's own records. False dates that never go back aren't noticed.
+
 A draw can also be checked without this program. Each `DRAW` and `EXTEND` in the log is one draw, and they're numbered from 1 through the term. In the nth, each eligible juror's ticket is the SHA-256 digest of `seed n juror`. It takes those with the lowest tickets, lowest first.
 
     $ read -r seed
@@ -206,7 +212,7 @@ An upgrade
 - The connection: splitting what arrives into lines, passing each to the proved code, and sending the reply, or `ERR busy` when there's no room.
 - Working out the court's date, on which every deferral depends.
 - The words after `ERR` when a request is refused, and which reason a malformed line gets.
-- What `replay` prints, and its exit code.
+- What `replay` prints, including its warnings about dates, and its exit code.
 - That clerks who act at the same time get what they would in turn.
 - That a term comes back as it was after a restart or an upgrade, and that confirmed requests survive a crash, a power cut or a full disk.
 - Working out from an older term's log who was on each panel when it closed, and that each of its panels loads as a trial by itself, and can have jurors put back.
