@@ -728,6 +728,29 @@ test "when a juror is put back and wanted elsewhere at once, only one of those h
   })
 }
 
+test "a request that's sent again says what became of the first" {
+  with_server(() => {
+    summon_eight()
+    expect_replies("clerk", [
+      ("DRAW lee 3", "OK G C B"),
+      ("SUMMON I\r J\r", "OK"),
+      ("DEFER G 2099-03-01", "OK off-panel lee"),
+      ("DEFER G 2099-03-01", "OK off-panel lee"),
+    ])
+
+    if each(false, true) { send_sigterm() } else { kill() }
+    start([])
+    expect_replies("after", [
+      ("DEFER G 2099-03-01", "OK off-panel lee"),
+      ("DEFER G 2099-04-01", "OK"),
+      ("DEFER G 2099-03-01", "OK"),
+      ("EXCUSE lee B", "OK"),
+      ("DEFER B 2099-03-01", "OK"),
+      ("DEFER B 2099-03-01", "OK"),
+    ])
+  })
+}
+
 // What the build before late service saved, in base 64, when it was stopped with SIGTERM after
 // SUMMON A B C D E F G H, DRAW lee 5, EXCUSE lee D and CLOSE lee.
 const old_snapshot: Str = """
