@@ -937,6 +937,19 @@ test "whatever fails, a RESEAT that's sent again is carried out once, for all of
   })
 }
 
+test "whatever fails, a DEFER that's sent again says which courtroom to tell" {
+  with_server(() => {
+    summon_eight()
+    expect send("clerk", "DRAW lee 3") == "OK G C B"
+    reply = simulate(() => send("clerk", "DEFER G 2099-03-01"))
+    expect reply is "OK off-panel lee" | "ERR down" | "ERR unconfirmed" | ""
+
+    wait(1m)
+    expect_replies("retry", [("DEFER G 2099-03-01", "OK off-panel lee"), ("MEMBERS lee", "OK C B")])
+    expect replay_log("spring").exit_code == 0
+  })
+}
+
 // The log's entries, without their numbers and dates.
 fn logged_requests() -> List<Text> {
   send("auditor", "LOG").lines()[1..].map(line => line.words().list()[2..].join(" "))

@@ -179,3 +179,18 @@ pub fn Term.execute(edit self, command: Command) -> Receipt {
   @log.push(entry)
   receipt
 }
+
+// Nothing calls this. It's here to prove that a clerk who loses the reply to a deferral can send it
+// again, on any day, and still learn which courtroom to tell.
+pub fn deferral_repeats(term: Term, first: Command, later: Date) -> ProofOnly<Bool> {
+  proved require first.request is :defer(_, _)
+  claim result
+
+  var server = copy term
+  lost = server.execute(first) catch _ { return proof_only(true) }
+  again = server.execute(Command { ..first, today: later }) catch refusal {
+    return proof_only(lost.off_panel is none or refusal is :log_full)
+  }
+
+  proof_only(again.off_panel == lost.off_panel)
+}

@@ -14,6 +14,7 @@ type Model {
   trials: List<List<PanelName>> = [],
   ever_drawn: Map<PanelName, List<JurorId>> = Map(),
   draw_count: Int = 0,
+  to_repeat: Map<JurorId, (Date, PanelName)> = Map(),  // deferrals that would name a panel again
 }
 
 fn Model.available(self, today: Date) -> List<JurorId> {
@@ -36,6 +37,7 @@ fn Model.draw(edit self, name: PanelName, count: Int, today: Date) -> List<Juror
   ranked = @eligible(name, today).sorted_by(id => sha256.sha256("spring {@draw_count} {id}"))
   @open_panels[name].extend(ranked[..count])
   @ever_drawn[name].extend(ranked[..count])
+  @to_repeat.retain((id, _) => not ranked[..count].has(id))
   ranked[..count]
 }
 
@@ -132,17 +134,31 @@ fn Model.execute(edit self, request: Request, today: Date) -> Receipt? {
       if @reseat_refusal(name, ids, today) is not none { return none }
       members = @ever_drawn[name].filter(id => @open_panels[name].has(id) or ids.has(id))
       @open_panels[name] = members
+      @to_repeat.retain((id, _) => not ids.has(id))
     }
     :defer(deferred, date) => {
-      if not @summoned.has(deferred) or @served.has(deferred) or date < today { return none }
+      if not @summoned.has(deferred) or @served.has(deferred) { return none }
+      if @to_repeat.get(deferred) is some((first_date, name)) and first_date == date {
+        return Receipt { off_panel: name }
+      }
+
+      if date < today { return none }
+      @to_repeat.swap_remove(deferred)
       for name, edit members in @open_panels {
-        if members.has(deferred) { receipt.off_panel = name }
+        if members.has(deferred) {
+          receipt.off_panel = name
+          @to_repeat[deferred] = (date, name)
+        }
+
         members.retain(id => id != deferred)
       }
 
       @deferrals[deferred] = date
     }
-    :close(name) => @closed_panels[name] = try @open_panels.swap_remove(name)
+    :close(name) => {
+      @closed_panels[name] = try @open_panels.swap_remove(name)
+      @to_repeat.retain((_, deferral) => deferral.1 != name)
+    }
   }
 
   receipt
@@ -193,9 +209,17 @@ fn whole_log(term: Term) -> Text {
 // The date jumps both ways, as a wrong clock's would.
 test "a term agrees with the model, is the same after it's saved, and replays from its log" {
   simulate(() => {
-    var term = Term("spring"), model = Model {}
-    for _ in 0..210 {
-      (today, request) = (any_date(), any_request(model.used_names.size))
+    var term = Term("spring"), model = Model {}, sent = List<Request>()
+    for step in 0..280 {
+      // Every fourth request is one of the last few, sent again.
+      today = any_date()
+      request = if step % 4 == 3 {
+        sim.one_of(sent.last_items(8))
+      } else {
+        any_request(model.used_names.size)
+      }
+
+      sent.push(request)
       before = term
       receipt: Receipt? = term.execute(Command { today, request }) catch refusal {
         expect term == before
