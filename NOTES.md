@@ -6,6 +6,10 @@ The ticket for `RESEAT` doesn't say what happens to a juror who is no longer fre
 - **They've been recorded as serving,** for this panel or another (rule 4). It's `ERR already-served juror`, and nothing undoes that.
 - **They're deferred to a later date** (rule 3). It's `ERR deferred juror date`, and deferring them to today first lets it through. This is the least certain of the three. The ticket says that `RESEAT` isn't a draw, but SPEC.md says that a deferred juror "comes back only from a named date".
 
+A repeated `DEFER` names its panel again until that closes, or the juror gets another date or joins a panel. The ticket for that doesn't mention two cases. Are these right?
+- **The juror has since been recorded as serving,** by a late `SERVE` for an earlier panel. It's `ERR already-served juror`, as for any deferral, since a deferral would bring them back to the pool (rule 4). So that reply doesn't say which courtroom to tell.
+- **The date has since passed,** as when a deferral to today is sent again after midnight. It still gets `OK off-panel panel` and is logged, where any other deferral to that date gets `date-past`.
+
 ## Rules that must always hold
 1. A juror is never on two open panels, or twice on one.
 2. A draw gives exactly the number needed, or it's refused with the number that it could choose among and the pool is unchanged. Each `DRAW` and `EXTEND` is a draw.
@@ -31,7 +35,8 @@ The ticket for `RESEAT` doesn't say what happens to a juror who is no longer fre
 - `RESEAT` is refused with `no-such-panel` or `panel-closed`, or else for the first juror in the line who can't be put back. `not-drawn` comes before any other reason about that juror.
 - `RESEAT` takes a juror who was excused or deferred off the panel, even if they've since been on other panels and come back. Any deferral must have ended or been canceled.
 - Jurors can be summoned at any time in the term.
-- A deferral replaces any earlier one, even with an earlier date. Its date can't be before today, and deferring to today cancels it.
+- A deferral replaces any earlier one, even with an earlier date. Its date can't be before today, unless it's a repeat that names a panel, and deferring to today cancels it.
+- Repeating a deferral gets a plain `OK`, or `date-past`, if the build that carried it out didn't yet save which panel it took the juror off.
 - A request's date is the court's date when the server starts on it, by that machine's clock and the `--zone` that it was last started with. If the clock is set back to before a deferral date, that deferral holds again.
 - A line that's cut off by a lost connection isn't run, and whole lines that were still waiting may not be.
 - `carriage-return` is only for a clerk's line. In a log that's replayed, any carriage return between a request's words counts as a space.

@@ -9,7 +9,7 @@ A TCP server from which clerks draw jury panels. It carries out requests one at 
 
 A data folder holds one term, and keeps the seed that it began with. `--zone` is the court's time zone, which decides when a deferral date begins.
 The shell may change a seed that has punctuation, so enter it with `read -r seed` and pass `--seed="$seed"`, as a challenger does below. `SEED` shows the one that the server got.
-Stop it with SIGTERM before an upgrade, since a new build won't recover from an old one's crash. Don't force it with `DATA_NEW_RULES=1`, which could carry out a `SERVE` that the old build had refused. A build from before there were trials can't read what this one saves, and one from before `RESEAT` can't once that has been used, so copy the folder first if you may want to go back.
+Stop it with SIGTERM before an upgrade, since a new build won't recover from an old one's crash. Don't force it with `DATA_NEW_RULES=1`, which could carry out a `SERVE` that the old build had refused. An earlier build can't read what this one saves, so copy the folder first if you may want to go back.
 
 Any client that sends lines will do. In another terminal, with bash alone:
 
@@ -34,7 +34,7 @@ A request is one line of words, and its reply is `OK …` or `ERR reason …`. A
 | `EXTEND panel total` | Draws onto an open panel until `total` have been drawn for it, counting those who have left | The new jurors, in the order drawn |
 | `EXCUSE panel juror…` | Sends jurors back to the pool | |
 | `RESEAT panel juror…` | Puts jurors back, in their old places, on an open panel that drew them | |
-| `DEFER juror yyyy-mm-dd` | Takes a juror off any panel, and out of draws before that date | `off-panel panel`, if it took them off one. Tell that courtroom |
+| `DEFER juror yyyy-mm-dd` | Takes a juror off any panel, and out of draws before that date | `off-panel panel`, if it took them off one, or repeats a deferral that did. Tell that courtroom |
 | `SERVE panel juror…` | Records who was chosen, which finishes their term. The panel may have closed | |
 | `CLOSE panel` | Returns the rest of the panel to the pool | |
 | `PANEL panel` | | `open` or `closed`, and its jurors as drawn |
@@ -65,6 +65,8 @@ A juror's ID has up to 32 capitals, digits and hyphens. A panel's name has up to
 | `unconfirmed` | The request may or may not have been saved. The connection is closed |
 
 Apart from `unconfirmed`, an `ERR` means that nothing changed. A line that gets no reply may or may not have been carried out. If a `DRAW` gets `unconfirmed` or no reply, send it again with the same name. It can't draw a second panel, and if it gets `panel-exists`, `PANEL` shows the first. An `EXTEND` can be sent again with the same total, and if it gets `already-drawn`, `PANEL` shows who was added. So can a `RESEAT`, which gets `already-seated` if the first went through.
+
+A `DEFER` can be sent again with the same date. If the first took the juror off a panel, it gets `OK off-panel panel` each time, even after a restart, and is logged each time. That lasts until the panel closes, or the juror is deferred to another date, is drawn or put back on any panel, or is recorded as serving.
 
 ## When a jury wasn't recorded
 
@@ -194,7 +196,8 @@ Closing and serving
 - A juror is only recorded as serving for a panel that drew them. †
 
 What a clerk is shown
-- A request that's carried out gets `OK`, followed by any jurors that it drew. A deferral's reply names a panel if it took the juror off that panel, and never otherwise.
+- A request that's carried out gets `OK`, followed by any jurors that it drew. A deferral's reply names a panel if it took the juror off that panel, or repeats the one that did, and never otherwise.
+- A `DEFER` that's sent again names that panel on any day, until the panel closes or the juror gets another date, joins a panel or is recorded as serving. That it does so after a restart is only tested.
 - `MEMBERS` never shows a juror on two panels at once, or anyone on a closed one.
 - `MEMBERS` shows each juror who is on the panel, once, in the order drawn. †
 - `AVAILABLE` gives the number who could be drawn, for a new trial or for the panel's. `TRIAL` gives just that trial's panels, in the order opened. `JUROR` and `PANEL` give the true state of a juror or a panel, or say that there's no such one. `SEED` gives the term's seed.

@@ -241,7 +241,51 @@ test "a deferral names the panel that it took the juror off, whatever its date, 
     expect logged_requests().last() == "DEFER B {date}"
 
     expect send("clerk", "CLOSE lee") == "OK"
-    for id in ["A", "B", "G"] { expect send("office", "DEFER {id} {date}") == "OK" }
+    for id in ["A", "G"] { expect send("office", "DEFER {id} {date}") == "OK" }
+    expect send("office", "DEFER B {date}") == "OK off-panel cho"
+  })
+}
+
+test "a deferral names its panel again, even on a later day, until something ends that" {
+  with_server(() => {
+    set_clock("2027-03-01T23:59:00-06:00")
+    summon_eight()
+    expect_replies("clerk", [
+      ("DRAW lee 3", "OK G C B"),
+      ("CLOSE lee", "OK"),
+      ("DRAW cho 2", "OK E B"),
+      ("DEFER B 2027-03-01", "OK off-panel cho"),
+    ])
+
+    (requests, reply): (List<Text>, Str) = each(
+      (["CLOSE cho"], "ERR date-past"),
+      (["DEFER B 2027-03-02"], "ERR date-past"),
+      (["RESEAT cho B"], "ERR date-past"),
+      (["RESEAT cho B", "EXCUSE cho B"], "ERR date-past"),
+      (["DRAW day 7", "CLOSE day"], "ERR date-past"),
+      (["SERVE lee B"], "ERR already-served B"),
+      (["SERVE lee G", "EXTEND cho 3", "DEFER E 2027-03-02"], "OK off-panel cho"),
+    )
+    set_clock("2027-03-02T00:00:01-06:00")
+    expect_replies("later", [
+      ("DEFER B 2027-02-28", "ERR date-past"),
+      ("DEFER B 2027-03-01", "OK off-panel cho"),
+      ("JUROR B", "OK available"),
+    ])
+
+    for request in requests { expect send("later", request).starts_with("OK") }
+    expect send("later", "DEFER B 2027-03-01") == reply
+    expect replay_log("spring").exit_code == 0
+  })
+}
+
+test "clerks who send the same deferral at once are each told the panel" {
+  with_server(() => {
+    summon_eight()
+    expect send("clerk", "DRAW lee 3") == "OK G C B"
+    replies = simulate(only: [], () => tasks.map_index(2, i => send("c{i}", "DEFER G 2099-01-01")))
+    expect replies == ["OK off-panel lee", "OK off-panel lee"]
+    expect logged_requests()[2..] == ["DEFER G 2099-01-01", "DEFER G 2099-01-01"]
   })
 }
 

@@ -16,8 +16,11 @@ const max_jurors = 100_000
 // Who is on a panel is recorded here alone, so there's no way to put a juror on two.
 pub type Place = in_pool | on_panel(PanelName) | served
 
-// A deferral is kept after it ends, so that it still holds if the clock is set back.
-pub data Juror { place: Place = :in_pool, deferred_to: Date? = none }
+pub data Juror {
+  place: Place = :in_pool,
+  deferred_to: Date? = none,     // kept after it ends, so that it holds if the clock is set back
+  taken_off: PanelName? = none,  // the panel that this deferral took them off, until they next move
+}
 
 pub fn Juror.is_available(self, today: Date) -> Bool {
   @place is :in_pool and (@deferred_to else today) <= today
@@ -166,7 +169,7 @@ spec fn Pool.are_all_eligible(self, ids: [JurorId], other: PanelName?, today: Da
     and every id: JurorId { ids.has(id) == @is_eligible(id, other, today) }
 }
 
-// The jurors in `ids` are now at `place`, and nothing else about any juror has changed.
+// The jurors in `ids` have now moved to `place`, and nothing else about any juror has changed.
 pub spec fn only_moved(
   before: Map<JurorId, Juror>,
   after: Map<JurorId, Juror>,
@@ -175,7 +178,7 @@ pub spec fn only_moved(
 ) -> Bool {
   every id: JurorId {
     if ids.has(id) {
-      before.get(id) is some(was) and after.get(id) == Juror { ..was, place }
+      before.get(id) is some(was) and after.get(id) == Juror { ..was, place, taken_off: none }
     } else {
       after.get(id) == before.get(id)
     }
@@ -190,7 +193,7 @@ pub spec fn only_added(
 ) -> Bool {
   every id: JurorId {
     if ids.has(id) {
-      after.get(id) == Juror { place: :in_pool, deferred_to: none }
+      after.get(id) == Juror { place: :in_pool, deferred_to: none, taken_off: none }
     } else {
       after.get(id) == before.get(id)
     }
@@ -416,7 +419,7 @@ pub fn Pool.draw(
   if @panels.has(name) { fail Refusal.panel_exists(name) }
   first_of_trial: PanelName? = if other is some(asked) { @first_of_trial(asked) } else { none }
   drawn = @pick(size, other, today)
-  seat(edit @jurors, drawn, name)
+  move_to(edit @jurors, drawn, :on_panel(name))
   @panels[name] = Panel { drawn, first_of_trial }
   proof opening_repeats_nobody(old self, self, name, other, drawn)
   drawn
@@ -456,7 +459,7 @@ pub fn Pool.extend(edit self, name: PanelName, total: PanelSize, today: Date) ->
   if total <= so_far { fail Refusal.already_drawn(so_far) }
 
   drawn = @pick(total - so_far, name, today)
-  seat(edit @jurors, drawn, name)
+  move_to(edit @jurors, drawn, :on_panel(name))
   @panels[name].drawn.extend(drawn)
   @extension_count += 1
   proof extending_repeats_nobody(old self, self, name, drawn)
@@ -486,13 +489,17 @@ fn Pool.pick(self, count: PanelSize, other: PanelName?, today: Date) -> List<Jur
   lottery.pick(@seed, @panels.size + @extension_count + 1, candidates, count)
 }
 
-fn seat(edit jurors: Map<JurorId, Juror>, ids: [JurorId], name: PanelName) {
+fn move_to(edit jurors: Map<JurorId, Juror>, ids: [JurorId], place: Place) {
   proved require every id in ids { jurors.has(id) }
 
-  claim only_moved(old jurors, jurors, ids, :on_panel(name))
+  claim only_moved(old jurors, jurors, ids, place)
   claim jurors.keys() == (old jurors).keys()
 
-  for id in ids { jurors[id].place = :on_panel(name) }
+  for id in ids {
+    edit juror = jurors[id]
+    juror.place = place
+    juror.taken_off = none
+  }
 }
 
 // These jurors now follow the panel's earlier ones, and nothing else about any panel has changed.
@@ -551,7 +558,7 @@ pub fn Pool.excuse(edit self, name: PanelName, ids: [JurorId]) {
   }
 
   @check_members(name, ids)
-  for id in ids { @jurors[id].place = :in_pool }
+  move_to(edit @jurors, ids, :in_pool)
 }
 
 // Puts jurors back on an open panel that drew them. Its list of those drawn still has them, so
@@ -565,15 +572,14 @@ pub fn Pool.reseat(edit self, name: PanelName, ids: [JurorId], today: Date) {
   }
 
   @check_reseating(name, ids, today)
-  seat(edit @jurors, ids, name)
+  move_to(edit @jurors, ids, :on_panel(name))
 }
 
 // Keeps a juror out of draws before `date`, and takes them off their panel if they're on one. It
 // replaces any earlier deferral, so that a wrong date can be put right. Returns the panel that they
-// were taken off.
+// were taken off, and returns it again if the deferral is repeated while that panel is open.
 pub fn Pool.defer(edit self, id: JurorId, date: Date, today: Date) -> PanelName? {
-  claim succeeds
-    == ((old @jurors).get(id) is some(was) and was.place is not :served and today <= date)
+  claim succeeds == (old self).may_defer(id, date, today)
   claim if fails { identical(self, old self) }
   claim every other: JurorId {
     other == id or @jurors.get(other) == (old @jurors).get(other)
@@ -584,11 +590,36 @@ pub fn Pool.defer(edit self, id: JurorId, date: Date, today: Date) -> PanelName?
     every day: Date { may_be_drawn(@jurors[id], day) == (date <= day) }
   }
 
-  place = @juror(id).place
-  if place is :served { fail Refusal.already_served(id) }
+  juror = @juror(id)
+  if juror.place is :served { fail Refusal.already_served(id) }
+
+  // A repeat changes nothing, so it doesn't matter if its date has passed since.
+  if juror.place is :in_pool
+      and juror.deferred_to == date
+      and juror.taken_off is some(name)
+      and @panels.get(name)?.is_open == true {
+    return name
+  }
+
   if date < today { fail Refusal.date_past }
-  @jurors[id] = Juror { place: :in_pool, deferred_to: date }
-  if place is :on_panel(name) { name } else { none }
+  taken_off: PanelName? = if juror.place is :on_panel(name) { name } else { none }
+  @jurors[id] = Juror { place: :in_pool, deferred_to: date, taken_off }
+  taken_off
+}
+
+pub spec fn Pool.may_defer(self, id: JurorId, date: Date, today: Date) -> Bool {
+  @place_of(id) is some(place)
+    and place is not :served
+    and (today <= date or @panel_left_by(id, date) is not none)
+}
+
+// The panel that a deferral to this date took the juror off, if it's still open, and they haven't
+// moved or been given another date since.
+pub spec fn Pool.panel_left_by(self, id: JurorId, date: Date) -> PanelName? {
+  juror = try @jurors.get(id)
+  name = try juror.taken_off
+  panel = try @panels.get(name)
+  if panel.is_open and juror.place is :in_pool and juror.deferred_to == date { name } else { none }
 }
 
 // Records that these members of a panel were chosen to serve, which finishes their term. If the
@@ -604,7 +635,7 @@ pub fn Pool.serve(edit self, name: PanelName, ids: [JurorId]) {
 
   panel = @panels.get(name) else fail Refusal.no_such_panel(name)
   if panel.is_open { @check_members(name, ids) } else { @check_late_service(panel, ids) }
-  for id in ids { @jurors[id].place = :served }
+  move_to(edit @jurors, ids, :served)
 }
 
 // Ends a panel. Those who are still on it go back to the pool, and the panel remembers them, in

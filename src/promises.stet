@@ -47,8 +47,7 @@ pub spec fn is_valid(before: Pool, command: Command) -> Bool {
     :excuse(name, ids) => before.has_on_open_panel(name, ids)
     :reseat(name, ids) => before.may_reseat(name, ids, command.today)
     :serve(name, ids) => before.has_on_open_panel(name, ids) or before.may_serve_late(name, ids)
-    :defer(id, date) =>
-      before.place_of(id) is some(place) and place is not :served and command.today <= date
+    :defer(id, date) => before.may_defer(id, date, command.today)
     :close(name) => before.panels.get(name) is some(panel) and panel.is_open
   }
 }
@@ -141,11 +140,8 @@ spec fn reseating_obstacle(
 
 // The panel whose courtroom has to be told that a deferral took one of its jurors.
 pub spec fn panel_to_tell(before: Pool, request: Request) -> PanelName? {
-  if request is :defer(id, _) and before.place_of(id) is some(:on_panel(name)) {
-    name
-  } else {
-    none
-  }
+  :defer(id, date) = request else return none
+  if before.place_of(id) is some(:on_panel(name)) { name } else { before.panel_left_by(id, date) }
 }
 
 pub spec fn reply_to(receipt: Receipt) -> [u8] {
@@ -177,7 +173,11 @@ pub spec fn is_outcome(before: Pool, command: Command, drawn: [JurorId], after: 
     :defer(deferred, date) => only_jurors_change and every id: JurorId {
       after.jurors.get(id)
         == if id == deferred {
-          Juror { place: :in_pool, deferred_to: date }
+          Juror {
+            place: :in_pool,
+            deferred_to: date,
+            taken_off: panel_to_tell(before, command.request),
+          }
         } else {
           before.jurors.get(id)
         }

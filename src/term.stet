@@ -34,7 +34,7 @@ pub data Entry { command: Command, drawn: List<JurorId> }
 // What the clerk is told of a command that was carried out.
 pub data Receipt {
   drawn: List<JurorId> = [],
-  off_panel: PanelName? = none,  // the open panel that a deferral took its juror off
+  off_panel: PanelName? = none,  // the open panel that a deferral took its juror off, now or before
 }
 
 // The whole reply.

@@ -252,8 +252,9 @@ test "a term agrees with the model, is the same after it's saved, and replays fr
 }
 
 // These are saved as a Pool and a Term were before version 2, but have none of their claims.
+data OldJuror { place: pool.Place, deferred_to: Date? = none }
 data OldPanel { drawn: List<JurorId>, is_open: Bool }
-data OldPool { seed: Seed, jurors: Map<JurorId, pool.Juror>, panels: Map<PanelName, OldPanel> }
+data OldPool { seed: Seed, jurors: Map<JurorId, OldJuror>, panels: Map<PanelName, OldPanel> }
 data OldTerm { pool: OldPool, log: List<Entry>, log_weight: Int }
 
 OldTerm is Bytes
@@ -276,7 +277,11 @@ LooseTerm is Bytes {
 }
 
 fn in_new_form(saved: OldTerm) -> LooseTerm {
-  var loose = LoosePool { seed: saved.pool.seed, jurors: saved.pool.jurors }
+  var loose = LoosePool { seed: saved.pool.seed, jurors: Map() }
+  for id, juror in saved.pool.jurors {
+    loose.jurors[id] = pool.Juror { place: juror.place, deferred_to: juror.deferred_to }
+  }
+
   for name, panel in saved.pool.panels {
     loose.panels[name] = pool.Panel { drawn: panel.drawn, is_open: panel.is_open }
   }
@@ -285,7 +290,11 @@ fn in_new_form(saved: OldTerm) -> LooseTerm {
 }
 
 fn saved_by_old_build(term: Term) -> List<u8> {
-  var saved = OldPool { seed: term.pool.seed, jurors: term.pool.jurors, panels: Map() }
+  var saved = OldPool { seed: term.pool.seed, jurors: Map(), panels: Map() }
+  for id, juror in term.pool.jurors {
+    saved.jurors[id] = OldJuror { place: juror.place, deferred_to: juror.deferred_to }
+  }
+
   for name, panel in term.pool.panels {
     saved.panels[name] = OldPanel { drawn: panel.drawn, is_open: panel.is_open }
   }
@@ -304,7 +313,11 @@ test "a term that the old build saved loads as if this build had made it" {
       _ = term.execute(Command { today: any_date(), request }) catch _ {}
     }
 
-    expect bytes.try_decode<Term>(saved_by_old_build(term)) == term
+    // It didn't save which panel a deferral took a juror off.
+    var expected = bytes.try_decode<LooseTerm>(bytes.encode(term)) else panic("it doesn't load")
+    for _, edit juror in expected.pool.jurors { juror.taken_off = none }
+    loaded = bytes.try_decode<Term>(saved_by_old_build(term)) else panic("it doesn't load")
+    expect loaded == bytes.try_decode<Term>(bytes.encode(expected))
   })
 }
 
@@ -316,7 +329,7 @@ test "a saved term isn't loaded with a juror on a closed or missing panel, or a 
     ("lee", true, 1, false),
   )
   var saved = OldPool { seed: "spring", jurors: Map(), panels: Map() }
-  saved.jurors["A"] = pool.Juror { place: :on_panel(PanelName(name)) }
+  saved.jurors["A"] = OldJuror { place: :on_panel(PanelName(name)) }
   saved.panels["lee"] = OldPanel { drawn: ["A"], is_open }
   old_term = OldTerm { pool: saved, log: [], log_weight }
   encoded = each(bytes.encode(in_new_form(old_term)), bytes.encode(old_term))
