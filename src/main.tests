@@ -792,6 +792,29 @@ test "a request that's sent again says what became of the first" {
       ("DEFER B 2099-03-01", "OK"),
       ("DEFER B 2099-03-01", "OK"),
     ])
+
+    // It's only a SERVE, for a panel that drew them, that says that a juror has served.
+    expect_replies("after", [
+      ("EXTEND lee 5", "OK E J"),
+      ("SERVE lee C", "OK"),
+      ("SERVE lee C", "ERR already-served C"),
+      ("SERVE lee E C", "ERR already-served C"),
+      ("JUROR E", "OK on-panel lee"),
+      ("SERVE lee B C", "ERR not-on-panel B"),
+      ("EXCUSE lee C", "ERR not-on-panel C"),
+      ("DRAW cho 1", "OK I"),
+      ("SERVE cho C", "ERR not-on-panel C"),
+    ])
+
+    expect_replies("after", [
+      ("DEFER E 2099-03-01", "OK off-panel lee"),
+      ("CLOSE lee", "OK"),
+      ("DEFER E 2099-03-01", "OK"),
+      ("SERVE lee C", "ERR already-served C"),
+    ])
+
+    expect send("after", "LOG").lines()[0] == "OK 17"
+    expect replay_log("spring").stdout == "lee G C B E J\ncho I\nMATCH: 2 panels from 17 requests\n"
   })
 }
 
@@ -884,6 +907,30 @@ test "a juror can be put back on a panel from before there were trials" {
   with_saved_term(snapshot_before_trials, () => {
     expect_replies("clerk", [("RESEAT lee C", "OK"), ("MEMBERS lee", "OK G C B")])
     expect replay_log("spring").exit_code == 0
+  })
+}
+
+// What the build before ERR carriage-return saved, when it was stopped with SIGTERM after
+// SUMMON A B C D E F G H, DRAW lee 3, SERVE lee G, and SUMMON I joined to SUMMON J.
+const snapshot_with_phantom: Str = """
+  CgoKCgoKCgoKCgoKCgoKCgoKCgoKCgoKCgoKCgoKCgoKCgoKCgoKCgoKCgoKCjI3Mjg3MjY1NTQgIzIgMzgyCgoz
+  NDg0MDM0NTcgMCBThAAAAG5El17oAqQCljHr2WCCvTAYNxlZUcFTlWhBQUFCQUNBREFFQUZBR0FIY0FHQUNBQoK9
+  MBg3GVlRwphcQ2xlZQNggr0wGDcZWVHC+ThDbGVlYUFHYIK9MBg3GVlRwVOVY0FJRlNVTU1PTkFKE4SEEVMTYaPp
+  7ABiQ2xlZYQQFZYxuX76sgFjQUdBQ0FC4GB2QUGCztYq+uDAJulBQoLO1ir64MHqPENsZWVBQ4LO1ir64MHqPENs
+  ZWVBRILO1ir64MAm6UFFgs7WKvrgwCbpQUaCztYq+uDAJulBR4LO1ir64MA8B0FIgs7WKvrgwCbpQUmCztYq+uDA
+  JulGU1VNTU9Ogs7WKvrgwCbpQUqCztYq+uDAJulGc3ByaW5nCgoyMTg0MjEzNDk2IDEgCg==
+  """
+
+test "an older term keeps a juror called SUMMON, and its requests can be sent again" {
+  with_saved_term(snapshot_with_phantom, () => {
+    expect_replies("clerk", [
+      ("SERVE lee G", "ERR already-served G"),
+      ("JUROR SUMMON", "OK available"),
+      ("DEFER C 2099-03-01", "OK off-panel lee"),
+      ("DEFER C 2099-03-01", "OK off-panel lee"),
+    ])
+
+    expect replay_log("spring").stdout.lines().last() == "MATCH: 1 panel from 6 requests"
   })
 }
 
