@@ -1041,6 +1041,25 @@ test "whatever fails, a DEFER that's sent again says which courtroom to tell" {
   })
 }
 
+test "whatever fails, a SERVE that's sent again is carried out once, or says that it was" {
+  with_server(() => {
+    summon_eight()
+    expect send("clerk", "DRAW lee 3") == "OK G C B"
+    reply = simulate(() => send("clerk", "SERVE lee B G"))
+
+    wait(1m)
+    retry = send("retry", "SERVE lee B G")
+    match reply {
+      "OK" => expect retry == "ERR already-served B"
+      "ERR down" => expect retry == "OK"
+      "ERR unconfirmed" | "" => expect retry is "ERR already-served B" | "OK"
+      else => panic("the request got {reply}")
+    }
+
+    expect logged_requests()[2..] == ["SERVE lee B G"]
+  })
+}
+
 // The log's entries, without their numbers and dates.
 fn logged_requests() -> List<Text> {
   send("auditor", "LOG").lines()[1..].map(line => line.words().list()[2..].join(" "))

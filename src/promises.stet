@@ -55,10 +55,11 @@ pub spec fn is_valid(before: Pool, command: Command) -> Bool {
 // Whether the reason that a clerk is given is true of this command and this pool.
 pub spec fn is_true_reason(before: Pool, command: Command, refusal: Refusal) -> Bool {
   request = command.request
-  if request is :serve(name, ids) and before.panels.get(name) is some(panel) and not panel.is_open {
+  if request is :serve(name, ids) and before.panels.get(name) is some(panel) {
     // It's about the first juror in the line who can't be recorded.
     return any at in 0..ids.size {
-      before.may_serve_late(name, ids[..at]) and obstacle(before, panel, ids[at]) == refusal
+      (before.has_on_open_panel(name, ids[..at]) or before.may_serve_late(name, ids[..at]))
+        and serving_obstacle(before, name, panel, ids[at]) == refusal
     }
   }
 
@@ -103,9 +104,8 @@ pub spec fn is_true_reason(before: Pool, command: Command, refusal: Refusal) -> 
       and asked == name
       and before.panels.get(name) is some(panel)
       and not panel.is_open
-    :not_on_panel(id) => request is :excuse(name, ids) | :serve(name, ids)
-      and ids.has(id)
-      and before.place_of(id) != :on_panel(name)
+    :not_on_panel(id) =>
+      request is :excuse(name, ids) and ids.has(id) and before.place_of(id) != :on_panel(name)
     :no_such_juror(id) => request is :defer(asked, _) and asked == id and not before.jurors.has(id)
     :already_served(id) =>
       request is :defer(asked, _) and asked == id and before.place_of(id) == :served
@@ -115,11 +115,17 @@ pub spec fn is_true_reason(before: Pool, command: Command, refusal: Refusal) -> 
   }
 }
 
-// The first reason that applies, if this juror can't be recorded as serving for a closed panel.
-spec fn obstacle(before: Pool, closed: Panel, id: JurorId) -> Refusal? {
-  if not closed.released.has(id) or not before.jurors.has(id) { return :not_on_panel(id) }
-  if before.place_of(id) == :served { return :already_served(id) }
-  if before.place_of(id) is some(:on_panel(other)) { :on_panel(id, other) } else { none }
+// The first reason that applies, if this juror can't be recorded as serving for the panel of this
+// name.
+spec fn serving_obstacle(before: Pool, name: PanelName, panel: Panel, id: JurorId) -> Refusal? {
+  place = before.place_of(id) else return :not_on_panel(id)
+  if place is :served and panel.drawn.has(id) { return :already_served(id) }
+  if panel.is_open {
+    return if place == :on_panel(name) { none } else { :not_on_panel(id) }
+  }
+
+  if place is :served or not panel.released.has(id) { return :not_on_panel(id) }
+  if place is :on_panel(other) { :on_panel(id, other) } else { none }
 }
 
 // The first reason that applies, if this juror can't be put back on the open panel of this name.

@@ -194,3 +194,19 @@ pub fn deferral_repeats(term: Term, first: Command, later: Date) -> ProofOnly<Bo
 
   proof_only(again.off_panel == lost.off_panel)
 }
+
+// Nothing calls this. It's here to prove that a clerk who loses the reply to a SERVE, and sends it
+// again, is told that the jury has been recorded.
+pub fn service_repeats(term: Term, first: Command, later: Date) -> ProofOnly<Bool> {
+  proved require first.request is :serve(_, ids) and ids.size > 0
+  proved require term.pool.panels_match_places()
+  claim result
+
+  var server = copy term
+  _ = server.execute(first) catch _ { return proof_only(true) }
+  _ = server.execute(Command { ..first, today: later }) catch refusal {
+    return proof_only(refusal is :already_served(_) | :log_full)
+  }
+
+  proof_only(false)
+}

@@ -65,13 +65,14 @@ fn Model.draw_refusal(self, request: Request, today: Date) -> Refusal? {
   }
 }
 
-// Why these jurors can't be recorded as serving for a panel that has closed.
-fn Model.late_refusal(self, name: PanelName, ids: [JurorId]) -> Refusal? {
+// Why these jurors can't be recorded as serving for a panel.
+fn Model.serve_refusal(self, name: PanelName, ids: [JurorId]) -> Refusal? {
+  if not @used_names.has(name) { return :no_such_panel(name) }
   for id in ids {
-    if not @closed_panels[name].has(id) { return :not_on_panel(id) }
-    if @served.has(id) { return :already_served(id) }
+    if @ever_drawn[name].has(id) and @served.has(id) { return :already_served(id) }
+    if not (@open_panels.get(name) else @closed_panels[name]).has(id) { return :not_on_panel(id) }
     for other, members in @open_panels {
-      if members.has(id) { return :on_panel(id, other) }
+      if other != name and members.has(id) { return :on_panel(id, other) }
     }
   }
 
@@ -121,7 +122,7 @@ fn Model.execute(edit self, request: Request, today: Date) -> Receipt? {
     }
     :extend(name, total) => receipt.drawn = @draw(name, total - @ever_drawn[name].size, today)
     :serve(name, ids) if @closed_panels.has(name) => {
-      if @late_refusal(name, ids) is not none { return none }
+      if @serve_refusal(name, ids) is not none { return none }
       @served.extend(ids)
     }
     :excuse(name, ids) | :serve(name, ids) => {
@@ -224,10 +225,7 @@ test "a term agrees with the model, is the same after it's saved, and replays fr
       receipt: Receipt? = term.execute(Command { today, request }) catch refusal {
         expect term == before
         if model.draw_refusal(request, today) is some(expected) { expect refusal == expected }
-        if request is :serve(name, ids) and model.closed_panels.has(name) {
-          expect refusal == model.late_refusal(name, ids)
-        }
-
+        if request is :serve(name, ids) { expect refusal == model.serve_refusal(name, ids) }
         if request is :reseat(name, ids) {
           expect refusal == model.reseat_refusal(name, ids, today)
         }
