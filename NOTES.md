@@ -29,7 +29,7 @@ A repeated `DEFER` names its panel again until that closes, or the juror gets an
 - Juror IDs and panel names are compared exactly. A panel's name can't be used again, even after it's closed.
 - A request that lists several jurors is done for all of them or for none.
 - `SERVE` on a closed panel records jurors who were still on it when it closed, even if they've since been deferred, or been on other panels and come back. It changes no panel. That goes for panels that an earlier build closed too.
-- If it's refused, the reply names the first juror in the line who can't be recorded, with the first reason that applies of `not-on-panel` (when it closed), `already-served` (since then, for any panel) and `on-panel` (another that's open now).
+- If it's refused, the reply names the first juror in the line who can't be recorded, with the first reason that applies of `already-served` (this panel drew them, and they've served for any), `not-on-panel` (when it closed) and `on-panel` (another that's open now).
 - A deferral takes a juror off an open panel whatever its date, even today's, and the reply then names that panel.
 - `EXTEND` is refused with the first that applies of `no-such-panel`, `panel-closed`, `already-drawn` and `too-few`, and `DRAW … FOR` with the first of `panel-exists`, `no-such-panel` and `too-few`. As for any request, `log-full` comes before those.
 - `RESEAT` is refused with `no-such-panel` or `panel-closed`, or else for the first juror in the line who can't be put back. `not-drawn` comes before any other reason about that juror.

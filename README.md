@@ -68,6 +68,8 @@ Apart from `unconfirmed`, an `ERR` means that nothing changed. A line that gets 
 
 A `DEFER` can be sent again with the same date. If the first took the juror off a panel, it gets `OK off-panel panel` each time, even after a restart, and is logged each time. That lasts until the panel closes, or the juror is deferred to another date, is drawn or put back on any panel, or is recorded as serving.
 
+A `SERVE` can be sent again too, whether its panel is open or closed, and gets `already-served` if the first went through. That's the reason for any juror whom the panel drew and who has been recorded as serving, for it or for another.
+
 ## When a jury wasn't recorded
 
 If a panel was closed before its `SERVE`, the chosen jurors went back to the pool, and can be drawn for another trial. Send the `SERVE` as soon as you notice. It works for anyone who was still on the panel when it closed, even if they've since been deferred, or been on other panels and come back. The panel stays closed.
@@ -76,8 +78,8 @@ It's done for all of the jurors named or for none, and a refusal names the first
 
 | After `ERR` | Meaning |
 |-|-|
+| `already-served juror` | This panel drew them, and they've been recorded as serving, for it or for another |
 | `not-on-panel juror` | They weren't on the panel when it closed |
-| `already-served juror` | They've been recorded as serving since then |
 | `on-panel juror panel` | They're now on that open panel, whose clerk has to send them back first |
 
 ## When a draw is challenged
@@ -191,7 +193,9 @@ Putting jurors back
 
 Closing and serving
 - `CLOSE` returns everyone who is still on the panel to the pool, and nobody else. The panel remembers just who they were, and never changes again.
-- `SERVE` on a closed panel records those named if it remembers them all, and none has served or is on an open panel. Otherwise the refusal names the first who can't be recorded, with the first reason that applies.
+- `SERVE` on a closed panel records those named if it remembers them all, and none has served or is on an open panel.
+- Whether the panel is open or closed, a refused `SERVE` names the first juror who can't be recorded, with the first reason that applies. That's `already-served` just if the panel drew them and they've served.
+- A `SERVE` that was carried out gets `already-served` if it's sent straight back. †
 - Only `SERVE` records a juror as serving, and never while they're on another open panel. Service is final.
 - A juror is only recorded as serving for a panel that drew them. †
 

@@ -432,7 +432,7 @@ test "a late SERVE is refused for the first juror who can't be recorded, with th
       ("CLOSE lee", "OK"),
       ("DRAW cho 4", "OK E B A H"),
       ("SERVE cho H", "OK"),
-      ("SERVE lee D G B", "ERR not-on-panel G"),
+      ("SERVE lee D G B", "ERR already-served G"),
       ("SERVE lee D C B", "ERR not-on-panel C"),
       ("SERVE lee D E B", "ERR not-on-panel E"),
       ("SERVE lee D X B", "ERR not-on-panel X"),
@@ -442,6 +442,9 @@ test "a late SERVE is refused for the first juror who can't be recorded, with th
       ("CLOSE cho", "OK"),
       ("SERVE lee D B", "OK"),
       ("SERVE cho B", "ERR already-served B"),
+      ("SERVE cho E", "OK"),
+      ("SERVE lee E", "ERR already-served E"),
+      ("SERVE cho G", "ERR not-on-panel G"),
     ])
   })
 }

@@ -633,8 +633,7 @@ pub fn Pool.serve(edit self, name: PanelName, ids: [JurorId]) {
     identical(self, old self)
   }
 
-  panel = @panels.get(name) else fail Refusal.no_such_panel(name)
-  if panel.is_open { @check_members(name, ids) } else { @check_late_service(panel, ids) }
+  @check_service(name, ids)
   move_to(edit @jurors, ids, :served)
 }
 
@@ -730,15 +729,18 @@ fn Pool.check_reseating(self, name: PanelName, ids: [JurorId], today: Date) {
   }
 }
 
-// A deferred juror is still in the pool, so a deferral is no obstacle.
-fn Pool.check_late_service(self, closed: Panel, ids: [JurorId]) {
+// A deferred juror is still in the pool, so a deferral is no obstacle once the panel has closed.
+fn Pool.check_service(self, name: PanelName, ids: [JurorId]) {
+  panel = @panels.get(name) else fail Refusal.no_such_panel(name)
   for id in ids {
     juror = @jurors.get(id) else fail Refusal.not_on_panel(id)
-    if not closed.released.has(id) { fail Refusal.not_on_panel(id) }
+    was_released = not panel.is_open and panel.released.has(id)
     match juror.place {
-      :in_pool => {}
-      :served => fail Refusal.already_served(id)
-      :on_panel(other) => fail Refusal.on_panel(id, other)
+      :on_panel(other) if other == name => {}
+      :in_pool if was_released => {}
+      :on_panel(other) if was_released => fail Refusal.on_panel(id, other)
+      :served if panel.drawn.has(id) => fail Refusal.already_served(id)
+      else => fail Refusal.not_on_panel(id)
     }
   }
 }
