@@ -8,6 +8,7 @@ import bytes { Bytes }
 import time { Date }
 import ./lottery
 import ./names { JurorId, PanelName, Seed }
+import ./promises
 import ./refusal { Refusal }
 
 // A draw makes a ticket for every available juror, so this bounds how long other clerks wait.
@@ -569,6 +570,10 @@ pub fn Pool.reseat(edit self, name: PanelName, ids: [JurorId], today: Date) {
     only_moved(old @jurors, @jurors, ids, :on_panel(name))
   } else {
     identical(self, old self)
+  }
+
+  claim if fails Refusal(reason) {
+    promises.is_reason_not_to_reseat(old self, name, ids, today, reason)
   }
 
   @check_reseating(name, ids, today)

@@ -79,14 +79,7 @@ pub spec fn is_true_reason(before: Pool, command: Command, refusal: Refusal) -> 
   }
 
   if request is :reseat(name, ids) {
-    panel = before.panels.get(name) else return refusal == :no_such_panel(name)
-    if not panel.is_open { return refusal == :panel_closed(name) }
-
-    // It's about the first juror in the line who can't be put back.
-    return any at in 0..ids.size {
-      before.may_reseat(name, ids[..at], command.today)
-        and reseating_obstacle(before, name, panel, ids[at], command.today) == refusal
-    }
+    return is_reason_not_to_reseat(before, name, ids, command.today, refusal)
   }
 
   match refusal {
@@ -126,6 +119,23 @@ spec fn serving_obstacle(before: Pool, name: PanelName, panel: Panel, id: JurorI
 
   if place is :served or not panel.released.has(id) { return :not_on_panel(id) }
   if place is :on_panel(other) { :on_panel(id, other) } else { none }
+}
+
+pub spec fn is_reason_not_to_reseat(
+  before: Pool,
+  name: PanelName,
+  ids: [JurorId],
+  today: Date,
+  refusal: Refusal,
+) -> Bool {
+  panel = before.panels.get(name) else return refusal == :no_such_panel(name)
+  if not panel.is_open { return refusal == :panel_closed(name) }
+
+  // It's about the first juror in the line who can't be put back.
+  any at in 0..ids.size {
+    before.may_reseat(name, ids[..at], today)
+      and reseating_obstacle(before, name, panel, ids[at], today) == refusal
+  }
 }
 
 // The first reason that applies, if this juror can't be put back on the open panel of this name.

@@ -204,6 +204,11 @@ pub fn service_repeats(term: Term, first: Command, later: Date) -> ProofOnly<Boo
 
   var server = copy term
   _ = server.execute(first) catch _ { return proof_only(true) }
+  prove first.request is :serve(name, ids)
+    and server.pool.place_of(ids[0]) == :served
+    and server.pool.panels.get(name) is some(panel)
+    and panel.drawn.has(ids[0])
+
   _ = server.execute(Command { ..first, today: later }) catch refusal {
     return proof_only(refusal is :already_served(_) | :log_full)
   }
