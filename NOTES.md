@@ -1,11 +1,6 @@
 # Notes
 
 ## Open questions
-The ticket for `RESEAT` doesn't say what happens to a juror who is no longer free. Putting them back would break a rule below, so it's refused. Is that what the court wants?
-- **They're now on another open panel** (rule 1). It's `ERR on-panel juror panel`, and that panel's clerk has to send them back first. Moving them would take a juror from a courtroom that hadn't been told.
-- **They've been recorded as serving,** for this panel or another (rule 4). It's `ERR already-served juror`, and nothing undoes that.
-- **They're deferred to a later date** (rule 3). It's `ERR deferred juror date`, and deferring them to today first lets it through. This is the least certain of the three. The ticket says that `RESEAT` isn't a draw, but SPEC.md says that a deferred juror "comes back only from a named date".
-
 A repeated `DEFER` names its panel again until that closes, or the juror gets another date or joins a panel. The ticket for that doesn't mention two cases. Are these right?
 - **The juror has since been recorded as serving,** by a late `SERVE` for an earlier panel. It's `ERR already-served juror`, as for any deferral, since a deferral would bring them back to the pool (rule 4). So that reply doesn't say which courtroom to tell.
 - **The date has since passed,** as when a deferral to today is sent again after midnight. It still gets `OK off-panel panel` and is logged, where any other deferral to that date gets `date-past`.
@@ -33,6 +28,7 @@ A repeated `DEFER` names its panel again until that closes, or the juror gets an
 - A deferral takes a juror off an open panel whatever its date, even today's, and the reply then names that panel.
 - `EXTEND` is refused with the first that applies of `no-such-panel`, `panel-closed`, `already-drawn` and `too-few`, and `DRAW … FOR` with the first of `panel-exists`, `no-such-panel` and `too-few`. As for any request, `log-full` comes before those.
 - `RESEAT` is refused with `no-such-panel` or `panel-closed`, or else for the first juror in the line who can't be put back. `not-drawn` comes before any other reason about that juror.
+- `RESEAT` refuses a juror who is on another open panel (`on-panel`), has been recorded as serving for any panel (`already-served`) or is deferred to a later date (`deferred`).
 - `RESEAT` takes a juror who was excused or deferred off the panel, even if they've since been on other panels and come back. Any deferral must have ended or been canceled.
 - Jurors can be summoned at any time in the term.
 - A deferral replaces any earlier one, even with an earlier date. Its date can't be before today, unless it's a repeat that names a panel, and deferring to today cancels it.
