@@ -117,7 +117,8 @@ fn take_lowest(edit eligible: Set<Text>, draw_number: Int, count: Size) -> Text 
   ranked[..count].join(" ")
 }
 
-// In a term of its own, the whole pool is recorded as serving after a restart.
+// In a term of its own, the whole pool is recorded as serving after a restart, and each line is
+// sent twice.
 fn serve_largest_panel_late(program: Str, port: net.Port) {
   first_server = start_server(program, port, "late")
   members = as_clerk(port, clerk => {
@@ -133,6 +134,7 @@ fn serve_largest_panel_late(program: Str, port: net.Port) {
   as_clerk(port, clerk => {
     for batch in members.chunks(1_980) {
       expect_reply(edit clerk, "SERVE all {batch.join(" ")}", "OK")
+      expect_reply(edit clerk, "SERVE all {batch.join(" ")}", "ERR already-served {batch[0]}")
     }
 
     expect_reply(edit clerk, "DRAW more 1", "ERR too-few 0")
@@ -148,6 +150,7 @@ fn fill_pool(edit clerk: Connection) {
   }
 
   expect_reply(edit clerk, "SUMMON EXTRA", "ERR pool-full")
+  expect_reply(edit clerk, "SUMMON{"\r ".repeat(32_000)}\rEXTRA", "ERR carriage-return")
 }
 
 // It sends 4 MB before it reads a reply, and the replies are more than the system will hold.
