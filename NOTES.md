@@ -32,7 +32,6 @@ A repeated `DEFER` names its panel again until that closes, or the juror gets an
 - `RESEAT` takes a juror who was excused or deferred off the panel, even if they've since been on other panels and come back. Any deferral must have ended or been canceled.
 - Jurors can be summoned at any time in the term.
 - A deferral replaces any earlier one, even with an earlier date. Its date can't be before today, unless it's a repeat that names a panel, and deferring to today cancels it.
-- Repeating a deferral gets a plain `OK`, or `date-past`, if the build that carried it out didn't yet save which panel it took the juror off.
 - A request's date is the court's date when the server starts on it, by that machine's clock and the `--zone` that it was last started with. If the clock is set back to before a deferral date, that deferral holds again.
 - A line that's cut off by a lost connection isn't run, and whole lines that were still waiting may not be.
 - `carriage-return` is only for a clerk's line. In a log that's replayed, any carriage return between a request's words counts as a space.

@@ -66,7 +66,7 @@ A juror's ID has up to 32 capitals, digits and hyphens. A panel's name has up to
 
 Apart from `unconfirmed`, an `ERR` means that nothing changed. A line that gets no reply may or may not have been carried out. If a `DRAW` gets `unconfirmed` or no reply, send it again with the same name. It can't draw a second panel, and if it gets `panel-exists`, `PANEL` shows the first. An `EXTEND` can be sent again with the same total, and if it gets `already-drawn`, `PANEL` shows who was added. So can a `RESEAT`, which gets `already-seated` if the first went through.
 
-A `DEFER` can be sent again with the same date. If the first took the juror off a panel, it gets `OK off-panel panel` each time, even after a restart, and is logged each time. That lasts until the panel closes, or the juror is deferred to another date, is drawn or put back on any panel, or is recorded as serving.
+A `DEFER` can be sent again with the same date. If the first took the juror off a panel, it gets `OK off-panel panel` each time, even after a restart, and is logged each time, so the log mustn't be full. That lasts until the panel closes, or the juror is deferred to another date, is drawn or put back on any panel, or is recorded as serving. Repeating a deferral that an earlier build carried out gets a plain `OK`.
 
 A `SERVE` can be sent again too, whether its panel is open or closed, and gets `already-served` if the first went through. That's the reason for any juror whom the panel drew and who has been recorded as serving, for it or for another.
 
@@ -200,8 +200,8 @@ Closing and serving
 - A juror is only recorded as serving for a panel that drew them. †
 
 What a clerk is shown
-- A request that's carried out gets `OK`, followed by any jurors that it drew. A deferral's reply names a panel if it took the juror off that panel, or repeats the one that did, and never otherwise.
-- A `DEFER` that's sent again names that panel on any day, until the panel closes or the juror gets another date, joins a panel or is recorded as serving. That it does so after a restart is only tested.
+- A request that's carried out gets `OK`, followed by any jurors that it drew. A deferral's reply names a panel if it took the juror off that panel.
+- If this build carried that deferral out, repeating it names the panel again, on any day, until the panel closes or the juror gets another date, joins a panel or is recorded as serving. No other reply says `off-panel`. †
 - `MEMBERS` never shows a juror on two panels at once, or anyone on a closed one.
 - `MEMBERS` shows each juror who is on the panel, once, in the order drawn. †
 - `AVAILABLE` gives the number who could be drawn, for a new trial or for the panel's. `TRIAL` gives just that trial's panels, in the order opened. `JUROR` and `PANEL` give the true state of a juror or a panel, or say that there's no such one. `SEED` gives the term's seed.
