@@ -11,9 +11,33 @@ import server/scenarios {
 with scenarios
 
 const serve_words: Str = "serve --listen 127.0.0.1:8090 --data data --zone America/Chicago"
+const spring_words: Text = "{serve_words} --seed spring"
 
+// Runs a scenario beside a server that has begun a new term, with the seed spring.
 fn with_server(scenario: fn()) {
-  scenarios.run(main, settings: "{serve_words} --seed spring".words().list(), scenario)
+  scenarios.run(main, settings: spring_words.words().list(), scenario)
+}
+
+// Runs a scenario on an empty disk. `start([])` starts the same server as above.
+fn without_server(scenario: fn()) {
+  scenarios.run(main, autostart: false, settings: spring_words.words().list(), scenario)
+}
+
+type Stop = shutdown | crash | power_cut
+
+fn restart_after(stop: Stop) {
+  match stop {
+    :shutdown => send_sigterm()
+    :crash => kill()
+    :power_cut => power_loss()
+  }
+
+  start([])
+}
+
+fn set_clock(timestamp: Str) {
+  moment = time.parse(timestamp) else panic("that isn't a timestamp")
+  move_clock(moment - Moment.from_ms(checkpoint().at))
 }
 
 // Sends a request on the named connection, which stays open. Returns the reply, which is empty if
@@ -22,13 +46,76 @@ fn send(connection: Str, request: Str) -> Text {
   write_bytes(connection, "{request}\n", 10s).bytes().utf8_lossy().trim_end()
 }
 
+fn expect_replies(connection: Str, exchanges: [(Str, Str)]) {
+  for (request, reply) in exchanges {
+    expect (request, send(connection, request)) == (request, reply)
+  }
+}
+
+// Sends all of the text, and only then reads all of the replies. `write_bytes` won't do for this,
+// since it stops sending after a few seconds.
+fn send_then_read(text: Str) -> Text {
+  socket = net.connect("127.0.0.1", 8090)
+  expect tasks.idle_write_timeout(5m, () => Net.write(socket, text)) is :sent
+  Net.shutdown(socket)
+
+  var replies = List<u8>()
+  while Net.read(socket, edit replies, 64 << 10) is :ok(_) {}
+  replies.utf8_lossy()
+}
+
+// With this seed, the first draw ranks these jurors GCBDFHEA, and the second EBAHGCDF.
+fn summon_eight() { expect send("office", "SUMMON A B C D E F G H") == "OK" }
+
+// The whole reply to LOG, as a challenger would save it.
+fn sent_log() -> Text { "{send("auditor", "LOG")}\n" }
+
+// The log's entries, without their numbers and dates.
+fn logged_requests() -> List<Text> {
+  sent_log().lines()[1..].map(line => line.words().list()[2..].join(" "))
+}
+
+fn replay_log(log: Str, seed: Str = "spring") -> scenarios.CommandResult {
+  write_file("term.log", log)
+  run_command("replay --seed {seed} term.log")
+}
+
+// What the replay prints of a log that it has to accept.
+fn report_of(log: Str) -> Text {
+  outcome = replay_log(log)
+  expect outcome.exit_code == 0
+  outcome.stdout
+}
+
+// What the replay prints of a log that it has to reject.
+fn mismatch_in(log: Str, seed: Str = "spring") -> Text {
+  outcome = replay_log(log, seed)
+  expect outcome.exit_code == 1
+  outcome.stdout
+}
+
+// Sends a request while something fails, and then sends it again. It has to get `done` once, though
+// that reply may be lost, and `repeated` after that. The test runs many times, each with a
+// different fault: a crash, a power loss, a full disk or a failed sync, at each write and sync in
+// turn.
+fn retry_after_fault(request: Str, done: Str, repeated: Str) {
+  reply = simulate(() => send("clerk", request))
+
+  wait(1m)
+  retry = send("retry", request)
+  match reply {
+    "ERR down" => expect retry == done
+    "ERR unconfirmed" | "" => expect retry == repeated or retry == done
+    else => expect (reply, retry) == (done, repeated)
+  }
+}
+
 test "clerks share one pool, which survives a power cut" {
   with_server(() => {
     expect send("office", "SUMMON A B") == "OK"
     expect send("clerk", "JUROR A") == "OK available"
 
-    power_loss()
-    start([])
+    restart_after(:power_cut)
     expect send("after", "SUMMON C B") == "ERR already-summoned B"
     expect send("after", "JUROR C") == "ERR no-such-juror C"
   })
@@ -101,9 +188,6 @@ test "a shutdown doesn't wait for an idle clerk" {
     expect checkpoint().at - since.at < 1000
   })
 }
-
-// With this seed, the first draw ranks these jurors GCBDFHEA, and the second EBAHGCDF.
-fn summon_eight() { expect send("office", "SUMMON A B C D E F G H") == "OK" }
 
 test "a draw gives exactly the number asked for, or is refused and affects no later draw" {
   with_server(() => {
@@ -181,11 +265,6 @@ test "when a juror is excused and chosen at once, only one of those happens" {
     expect replies.sorted() == ["ERR not-on-panel G", "OK"]
     expect send("clerk", "JUROR G") == if replies[0] == "OK" { "OK available" } else { "OK served" }
   })
-}
-
-fn set_clock(timestamp: Str) {
-  moment = time.parse(timestamp) else panic("that isn't a timestamp")
-  move_clock(moment - Moment.from_ms(checkpoint().at))
 }
 
 test "a deferral ends at midnight where the court is, and holds again if the clock goes back" {
@@ -275,7 +354,7 @@ test "a deferral names its panel again, even on a later day, until something end
 
     for request in requests { expect send("later", request).starts_with("OK") }
     expect send("later", "DEFER B 2027-03-01") == reply
-    expect replay_log("spring").exit_code == 0
+    expect replay_log(sent_log()).exit_code == 0
   })
 }
 
@@ -301,7 +380,7 @@ test "when a juror is deferred and drawn at once, the office is told just if the
 }
 
 test "the server doesn't start with a time zone that it doesn't know" {
-  scenarios.run(main, autostart: false, () => {
+  without_server(() => {
     outcome = run_command("serve --listen 127.0.0.1:8090 --data data --seed spring --zone Chicago")
     expect outcome.exit_code == 2 and outcome.stderr.contains("--zone must name a time zone")
   })
@@ -334,11 +413,6 @@ test "the log has every request that was carried out, in order, through a restar
   })
 }
 
-fn replay_log(seed: Str) -> scenarios.CommandResult {
-  write_file("term.log", "{send("auditor", "LOG")}\n")
-  run_command("replay --seed {seed} term.log")
-}
-
 test "the seed and the log give the panels that clerks got at the same time" {
   with_server(() => {
     summon_eight()
@@ -348,17 +422,9 @@ test "the seed and the log give the panels that clerks got at the same time" {
       drawn.replace("OK", "room-{i}")
     }))
 
-    outcome = replay_log("spring")
-    expect outcome.exit_code == 0
-    expect outcome.stdout.lines().sorted().join("\n")
+    expect report_of(sent_log()).lines().sorted().join("\n")
       == "MATCH: 3 panels from 7 requests\n{replies.join("\n")}"
   })
-}
-
-fn expect_replies(connection: Str, exchanges: [(Str, Str)]) {
-  for (request, reply) in exchanges {
-    expect (request, send(connection, request)) == (request, reply)
-  }
 }
 
 test "a jury can be recorded after its panel has closed, and is never drawn again" {
@@ -399,8 +465,7 @@ test "a jury can be recorded after its panel has closed, and is never drawn agai
       ("DEFER B 2099-02-01", "OK"),
     ])
 
-    if each(false, true) { send_sigterm() } else { power_loss() }
-    start([])
+    restart_after(each(:shutdown, :power_cut))
     expect_replies("after", [
       ("SERVE lee B", "OK"),
       ("JUROR B", "OK served"),
@@ -411,13 +476,11 @@ test "a jury can be recorded after its panel has closed, and is never drawn agai
 
     logged = logged_requests()
     expect logged.size == 13 and logged[4] == "SERVE lee C" and logged[8] == "DEFER B 2099-01-01"
-    expect replay_log("spring").stdout
+    expect report_of(sent_log())
       == "lee G C B D F\ncho E B A H G\nkim A F D E H\nMATCH: 3 panels from 13 requests\n"
 
-    write_file("term.log", "{send("auditor", "LOG")}\n".replace("SERVE lee C", "SERVE lee D"))
-    outcome = run_command("replay --seed spring term.log")
-    expect outcome.exit_code == 1
-    expect outcome.stdout == "MISMATCH: entry 5 would have been refused: not-on-panel D\n"
+    expect mismatch_in(sent_log().replace("SERVE lee C", "SERVE lee D"))
+      == "MISMATCH: entry 5 would have been refused: not-on-panel D\n"
   })
 }
 
@@ -482,7 +545,7 @@ test "a trial's panels share no juror, whichever came first, and other trials ca
 
     expect send("clerk", "DRAW cho 8").starts_with("OK")
     expect logged_requests()[3] == "DRAW lee-2 2 FOR lee = E A"
-    expect replay_log("spring").exit_code == 0
+    expect replay_log(sent_log()).exit_code == 0
   })
 }
 
@@ -555,8 +618,7 @@ test "a panel is topped up, and its trial goes on with new panels, without anyon
       ("SERVE lee B", "OK"),
     ])
 
-    if each(false, true) { send_sigterm() } else { power_loss() }
-    start([])
+    restart_after(each(:shutdown, :power_cut))
     expect_replies("after", [
       ("DRAW cho 1 FOR kim", "ERR panel-exists cho"),
       ("DRAW lee-2 1 FOR kim", "ERR no-such-panel kim"),
@@ -572,11 +634,11 @@ test "a panel is topped up, and its trial goes on with new panels, without anyon
       ("DRAW kim 3", "OK F C L"),
     ])
 
-    log = "{send("auditor", "LOG")}\n"
+    log = sent_log()
     expect log.lines()[0] == "OK 17"
     expect log.lines()[5] == "5 2027-03-01 EXTEND lee 9 = E B J L A"
     expect log.lines()[12] == "12 2027-03-01 DRAW lee-2 1 FOR lee = H"
-    expect replay_log("spring").stdout.lines() == [
+    expect report_of(sent_log()).lines() == [
       "lee G K C I E B J L A",
       "cho C F",
       "lee-2 H",
@@ -586,10 +648,8 @@ test "a panel is topped up, and its trial goes on with new panels, without anyon
     ]
 
     for (before, after, entry) in [("= E B J L A", "= E B J L K", 5), (" FOR lee =", " =", 12)] {
-      write_file("term.log", log.replace(before, after))
-      outcome = run_command("replay --seed spring term.log")
-      expect outcome.exit_code == 1
-      expect outcome.stdout.starts_with("MISMATCH: entry {entry} doesn't match")
+      expect mismatch_in(log.replace(before, after))
+        .starts_with("MISMATCH: entry {entry} doesn't match")
     }
   })
 }
@@ -603,7 +663,7 @@ test "clerks who draw for one trial at once share no juror, and the same top-up 
 
     expect replies[..2].sorted() + [replies[2]] is ["ERR already-drawn 5", "OK E A", "OK F D H"]
       | ["ERR already-drawn 5", "OK F D", "OK E A H"]
-    expect replay_log("spring").exit_code == 0
+    expect replay_log(sent_log()).exit_code == 0
   })
 }
 
@@ -659,8 +719,7 @@ test "jurors who have left a panel are put back in their old places, and that is
       ("SERVE lee K", "OK"),
     ])
 
-    if each(false, true) { send_sigterm() } else { power_loss() }
-    start([])
+    restart_after(each(:shutdown, :power_cut))
     expect_replies("after", [
       ("MEMBERS lee", "OK G I J E B"),
       ("DRAW lee-2 2 FOR lee", "OK A F"),
@@ -672,15 +731,13 @@ test "jurors who have left a panel are put back in their old places, and that is
       ("SERVE lee C", "ERR not-on-panel C"),
     ])
 
-    log = "{send("auditor", "LOG")}\n"
+    log = sent_log()
     expect log.lines()[0] == "OK 12" and log.lines()[4] == "4 2027-03-01 RESEAT lee J K"
-    expect replay_log("spring").stdout
+    expect report_of(sent_log())
       == "lee G K C I J E B\nlee-2 A F\nMATCH: 2 panels from 12 requests\n"
 
-    write_file("term.log", log.replace("RESEAT lee J K", "RESEAT lee J K A"))
-    outcome = run_command("replay --seed spring term.log")
-    expect outcome.exit_code == 1
-    expect outcome.stdout == "MISMATCH: entry 4 would have been refused: not-drawn A\n"
+    expect mismatch_in(log.replace("RESEAT lee J K", "RESEAT lee J K A"))
+      == "MISMATCH: entry 4 would have been refused: not-drawn A\n"
   })
 }
 
@@ -741,10 +798,8 @@ test "a deferred juror isn't put back until the deferral has ended or been cance
     ])
 
     // The replay goes by each entry's own date.
-    expect replay_log("spring").exit_code == 0
-    log = "{send("auditor", "LOG")}\n"
-    write_file("term.log", log.replace("2027-03-02 RESEAT", "2027-03-01 RESEAT"))
-    expect run_command("replay --seed spring term.log").stdout
+    expect replay_log(sent_log()).exit_code == 0
+    expect mismatch_in(sent_log().replace("2027-03-02 RESEAT", "2027-03-01 RESEAT"))
       == "MISMATCH: entry 9 would have been refused: deferred C 2027-03-02\n"
   })
 }
@@ -771,7 +826,7 @@ test "when a juror is put back and wanted elsewhere at once, only one of those h
     })
 
     expect replies == if_reseat_wins or replies == if_rival_wins
-    expect replay_log("spring").exit_code == 0
+    expect replay_log(sent_log()).exit_code == 0
   })
 }
 
@@ -785,8 +840,7 @@ test "a request that's sent again says what became of the first" {
       ("DEFER G 2099-03-01", "OK off-panel lee"),
     ])
 
-    if each(false, true) { send_sigterm() } else { kill() }
-    start([])
+    restart_after(each(:shutdown, :crash))
     expect_replies("after", [
       ("DEFER G 2099-03-01", "OK off-panel lee"),
       ("DEFER G 2099-04-01", "OK"),
@@ -817,7 +871,7 @@ test "a request that's sent again says what became of the first" {
     ])
 
     expect send("after", "LOG").lines()[0] == "OK 17"
-    expect replay_log("spring").stdout == "lee G C B E J\ncho I\nMATCH: 2 panels from 17 requests\n"
+    expect report_of(sent_log()) == "lee G C B E J\ncho I\nMATCH: 2 panels from 17 requests\n"
   })
 }
 
@@ -832,36 +886,29 @@ const old_snapshot: Str = """
   """
 
 fn with_saved_term(base64: Str, scenario: fn()) {
-  scenarios.run(
-    main,
-    autostart: false,
-    settings: "{serve_words} --seed spring".words().list(),
-    () => {
-      snapshot = codec.from_base64(base64.replace("\n", "")) else panic("that isn't base 64")
-      write_file("data/state_machine.0", "\n{"-".repeat(62)}\n")
-      write_file("data/state_machine.1", snapshot)
-      start([])
-      scenario()
-    },
-  )
+  without_server(() => {
+    snapshot = codec.from_base64(base64.replace("\n", "")) else panic("that isn't base 64")
+    write_file("data/state_machine.0", "\n{"-".repeat(62)}\n")
+    write_file("data/state_machine.1", snapshot)
+    start([])
+    scenario()
+  })
 }
 
 test "a jury can be recorded for a panel that the old build closed" {
   with_saved_term(old_snapshot, () => {
     expect_replies("clerk", [("SERVE lee D", "ERR not-on-panel D"), ("SERVE lee G", "OK")])
 
-    if each(false, true) { send_sigterm() } else { power_loss() }
-    start([])
+    restart_after(each(:shutdown, :power_cut))
     expect_replies("after", [("SERVE lee G", "ERR already-served G"), ("SERVE lee C", "OK")])
-    expect replay_log("spring").stdout == "lee G C B D F\nMATCH: 1 panel from 6 requests\n"
+    expect report_of(sent_log()) == "lee G C B D F\nMATCH: 1 panel from 6 requests\n"
   })
 }
 
 test "a trial can go on from a term that was saved before late service" {
   with_saved_term(old_snapshot, () => {
     expect_replies("clerk", [("DRAW lee-2 2 FOR lee", "OK E A"), ("EXTEND lee-2 3", "OK H")])
-    expect replay_log("spring").stdout
-      == "lee G C B D F\nlee-2 E A H\nMATCH: 2 panels from 6 requests\n"
+    expect report_of(sent_log()) == "lee G C B D F\nlee-2 E A H\nMATCH: 2 panels from 6 requests\n"
   })
 }
 
@@ -880,10 +927,9 @@ test "each panel from before there were trials is a trial by itself" {
   with_saved_term(snapshot_before_trials, () => {
     expect_replies("clerk", [("TRIAL lee", "OK lee"), ("EXTEND lee 5", "OK A F")])
 
-    if each(false, true) { send_sigterm() } else { power_loss() }
-    start([])
+    restart_after(each(:shutdown, :power_cut))
     expect send("after", "DRAW cho-2 2 FOR cho") == "OK D C"
-    expect replay_log("spring").stdout
+    expect report_of(sent_log())
       == "lee G C B A F\ncho E A\ncho-2 D C\nMATCH: 3 panels from 7 requests\n"
   })
 }
@@ -902,14 +948,14 @@ test "a juror can be put back on a panel from before there was RESEAT" {
   with_saved_term(snapshot_before_reseating, () => {
     expect send("clerk", "RESEAT lee G") == "OK"
     expect_replies("clerk", [("MEMBERS lee", "OK G B"), ("DRAW cho 2", "OK E A")])
-    expect replay_log("spring").stdout == "lee G C B\ncho E A\nMATCH: 2 panels from 5 requests\n"
+    expect report_of(sent_log()) == "lee G C B\ncho E A\nMATCH: 2 panels from 5 requests\n"
   })
 }
 
 test "a juror can be put back on a panel from before there were trials" {
   with_saved_term(snapshot_before_trials, () => {
     expect_replies("clerk", [("RESEAT lee C", "OK"), ("MEMBERS lee", "OK G C B")])
-    expect replay_log("spring").exit_code == 0
+    expect replay_log(sent_log()).exit_code == 0
   })
 }
 
@@ -933,7 +979,7 @@ test "an older term keeps a juror called SUMMON, and its requests can be sent ag
       ("DEFER C 2099-03-01", "OK off-panel lee"),
     ])
 
-    expect replay_log("spring").stdout.lines().last() == "MATCH: 1 panel from 6 requests"
+    expect report_of(sent_log()).lines().last() == "MATCH: 1 panel from 6 requests"
   })
 }
 
@@ -941,9 +987,8 @@ test "a replay with another seed fails" {
   with_server(() => {
     summon_eight()
     expect send("clerk", "DRAW lee 3") == "OK G C B"
-    outcome = replay_log("autumn")
-    expect outcome.exit_code == 1
-    expect outcome.stdout == "MISMATCH: entry 2 doesn't match, since the seed gives: E C A\n"
+    expect mismatch_in(sent_log(), "autumn")
+      == "MISMATCH: entry 2 doesn't match, since the seed gives: E C A\n"
   })
 }
 
@@ -960,26 +1005,14 @@ test "a draw that can't be saved is refused, and uses up nobody" {
   })
 }
 
-// This runs many times, each with a different fault inside `simulate`: a crash, a power loss, a
-// full disk or a failed sync, at each write and sync in turn.
 test "whatever fails, a confirmed draw is kept, a retry draws no second panel, and the log replays" {
   with_server(() => {
     summon_eight()
-    reply = simulate(() => send("clerk", "DRAW lee 3"))
-
-    wait(1m)
-    retry = send("retry", "DRAW lee 3")
-    match reply {
-      "OK G C B" => expect retry == "ERR panel-exists lee"
-      "ERR down" => expect retry == "OK G C B"
-      "ERR unconfirmed" | "" => expect retry is "ERR panel-exists lee" | "OK G C B"
-      else => panic("the draw got {reply}")
-    }
+    retry_after_fault("DRAW lee 3", done: "OK G C B", repeated: "ERR panel-exists lee")
 
     expect send("retry", "DRAW cho 2") == "OK E A"
-    power_loss()
-    start([])
-    expect replay_log("spring").stdout == "lee G C B\ncho E A\nMATCH: 2 panels from 3 requests\n"
+    restart_after(:power_cut)
+    expect report_of(sent_log()) == "lee G C B\ncho E A\nMATCH: 2 panels from 3 requests\n"
   })
 }
 
@@ -991,21 +1024,11 @@ test "whatever fails, a draw for a trial that's sent again is carried out once" 
     )
     summon_eight()
     expect_replies("clerk", [("DRAW lee 3", "OK G C B"), ("EXCUSE lee B", "OK")])
-    reply = simulate(() => send("clerk", request))
+    retry_after_fault(request, done: "OK E A", repeated: refusal)
 
-    wait(1m)
-    retry = send("retry", request)
-    match reply {
-      "OK E A" => expect retry == refusal
-      "ERR down" => expect retry == "OK E A"
-      "ERR unconfirmed" | "" => expect retry == refusal or retry == "OK E A"
-      else => panic("the draw got {reply}")
-    }
-
-    power_loss()
-    start([])
+    restart_after(:power_cut)
     expect send("after", "DRAW lee-3 3 FOR lee") == "OK F D H"
-    expect replay_log("spring").exit_code == 0
+    expect replay_log(sent_log()).exit_code == 0
   })
 }
 
@@ -1013,19 +1036,9 @@ test "whatever fails, a RESEAT that's sent again is carried out once, for all of
   with_server(() => {
     summon_eight()
     expect_replies("clerk", [("DRAW lee 3", "OK G C B"), ("EXCUSE lee G B", "OK")])
-    reply = simulate(() => send("clerk", "RESEAT lee B G"))
+    retry_after_fault("RESEAT lee B G", done: "OK", repeated: "ERR already-seated B")
 
-    wait(1m)
-    retry = send("retry", "RESEAT lee B G")
-    match reply {
-      "OK" => expect retry == "ERR already-seated B"
-      "ERR down" => expect retry == "OK"
-      "ERR unconfirmed" | "" => expect retry is "ERR already-seated B" | "OK"
-      else => panic("the request got {reply}")
-    }
-
-    power_loss()
-    start([])
+    restart_after(:power_cut)
     expect send("after", "MEMBERS lee") == "OK G C B"
     expect logged_requests()[3..] == ["RESEAT lee B G"]
   })
@@ -1035,12 +1048,10 @@ test "whatever fails, a DEFER that's sent again says which courtroom to tell" {
   with_server(() => {
     summon_eight()
     expect send("clerk", "DRAW lee 3") == "OK G C B"
-    reply = simulate(() => send("clerk", "DEFER G 2099-03-01"))
-    expect reply is "OK off-panel lee" | "ERR down" | "ERR unconfirmed" | ""
+    retry_after_fault("DEFER G 2099-03-01", done: "OK off-panel lee", repeated: "OK off-panel lee")
 
-    wait(1m)
-    expect_replies("retry", [("DEFER G 2099-03-01", "OK off-panel lee"), ("MEMBERS lee", "OK C B")])
-    expect replay_log("spring").exit_code == 0
+    expect send("retry", "MEMBERS lee") == "OK C B"
+    expect replay_log(sent_log()).exit_code == 0
   })
 }
 
@@ -1048,24 +1059,10 @@ test "whatever fails, a SERVE that's sent again is carried out once, or says tha
   with_server(() => {
     summon_eight()
     expect send("clerk", "DRAW lee 3") == "OK G C B"
-    reply = simulate(() => send("clerk", "SERVE lee B G"))
-
-    wait(1m)
-    retry = send("retry", "SERVE lee B G")
-    match reply {
-      "OK" => expect retry == "ERR already-served B"
-      "ERR down" => expect retry == "OK"
-      "ERR unconfirmed" | "" => expect retry is "ERR already-served B" | "OK"
-      else => panic("the request got {reply}")
-    }
+    retry_after_fault("SERVE lee B G", done: "OK", repeated: "ERR already-served B")
 
     expect logged_requests()[2..] == ["SERVE lee B G"]
   })
-}
-
-// The log's entries, without their numbers and dates.
-fn logged_requests() -> List<Text> {
-  send("auditor", "LOG").lines()[1..].map(line => line.words().list()[2..].join(" "))
 }
 
 test "whatever fails while clerks act at once, the log has just what they were told was done" {
@@ -1078,8 +1075,7 @@ test "whatever fails while clerks act at once, the log has just what they were t
     replies = simulate(() => tasks.map_index(requests.size, i => send("clerk-{i}", requests[i])))
 
     wait(1m)
-    power_loss()
-    start([])
+    restart_after(:power_cut)
     logged = logged_requests()
     for i, request in requests {
       entries = logged.filter(entry => entry.starts_with(request))
@@ -1100,7 +1096,7 @@ test "whatever fails while clerks act at once, the log has just what they were t
     })
 
     expect Set.of(seated).size == seated.size
-    expect replay_log("spring").exit_code == 0
+    expect replay_log(sent_log()).exit_code == 0
   })
 }
 
@@ -1113,10 +1109,7 @@ test "whatever fails during a shutdown, the term goes on where it left off" {
     }
 
     log = send("clerk", "LOG")
-    simulate(() => {
-      send_sigterm()
-      start([])
-    })
+    simulate(() => restart_after(:shutdown))
 
     wait(1m)
     expect send("after", "LOG") == log
@@ -1141,7 +1134,7 @@ test "a restart on a later day brings back the same panels" {
     start_build(if is_upgrade { 1 } else { 0 }, [])
     expect send("after", "PANEL cho") == "OK open A H"
     expect send("after", "JUROR E") == "OK available"
-    expect replay_log("spring").stdout == "lee G C B\ncho A H\nMATCH: 2 panels from 4 requests\n"
+    expect report_of(sent_log()) == "lee G C B\ncho A H\nMATCH: 2 panels from 4 requests\n"
   })
 }
 
@@ -1182,22 +1175,7 @@ test "a replay that fails says why" {
     ("OK 1\n1 2027-03-01 DRAW lee 2 = A A\n", "entry 1 is missing or can't be read"),
     ("OK 1\n1 2027-03-01 DRAW lee 1 = A\n", "entry 1 would have been refused: too-few 0"),
   )
-  scenarios.run(main, autostart: false, () => {
-    write_file("term.log", log)
-    outcome = run_command("replay --seed spring term.log")
-    expect outcome.exit_code == 1 and outcome.stdout == "MISMATCH: {reason}\n"
-  })
-}
-
-fn replay_text(log: Str) -> (Int?, Text) {
-  var outcome: (Int?, Text) = (none, "")
-  scenarios.run(main, autostart: false, () => {
-    write_file("term.log", log)
-    ended = run_command("replay --seed spring term.log")
-    outcome = (ended.exit_code, ended.stdout)
-  })
-
-  outcome
+  without_server(() => { expect mismatch_in(log) == "MISMATCH: {reason}\n" })
 }
 
 test "a replay points out a date that hides an early draw, and a mismatch has no warning" {
@@ -1211,11 +1189,13 @@ test "a replay points out a date that hides an early draw, and a mismatch has no
 
     """
   warning = "WARNING: entry 4 goes back from 2027-03-01 to 2027-01-07"
-  expect replay_text(log) == (0, "lee A\n{warning}\nMATCH: 1 panel from 5 requests\n")
-  expect replay_text(log.replace("3 2027-03-01", "3 2027-01-07"))
-    == (1, "MISMATCH: entry 3 would have been refused: too-few 0\n")
-  expect replay_text(log.replace("SUMMON B", "SUMMON A"))
-    == (1, "MISMATCH: entry 5 would have been refused: already-summoned A\n")
+  without_server(() => {
+    expect report_of(log) == "lee A\n{warning}\nMATCH: 1 panel from 5 requests\n"
+    expect mismatch_in(log.replace("3 2027-03-01", "3 2027-01-07"))
+      == "MISMATCH: entry 3 would have been refused: too-few 0\n"
+    expect mismatch_in(log.replace("SUMMON B", "SUMMON A"))
+      == "MISMATCH: entry 5 would have been refused: already-summoned A\n"
+  })
 }
 
 test "a replay warns of just the entries that are dated before the one above, in order" {
@@ -1232,20 +1212,10 @@ test "a replay warns of just the entries that are dated before the one above, in
     above = day
   }
 
-  expect replay_text("OK 4\n{entries}")
-    == (0, "lee A\ncho A\n{warnings}MATCH: 2 panels from 4 requests\n")
-}
-
-// Sends all of the text, and only then reads all of the replies. `write_bytes` won't do for this,
-// since it stops sending after a few seconds.
-fn send_then_read(text: Str) -> Text {
-  socket = net.connect("127.0.0.1", 8090)
-  expect tasks.idle_write_timeout(5m, () => Net.write(socket, text)) is :sent
-  Net.shutdown(socket)
-
-  var replies = List<u8>()
-  while Net.read(socket, edit replies, 64 << 10) is :ok(_) {}
-  replies.utf8_lossy()
+  without_server(() => {
+    expect report_of("OK 4\n{entries}")
+      == "lee A\ncho A\n{warnings}MATCH: 2 panels from 4 requests\n"
+  })
 }
 
 // The jurors who were summoned the first time get long replies, which fill the connection while the
