@@ -172,8 +172,8 @@ fn any_jurors() -> List<JurorId> {
   Set.of(List.filled_by(1 + Sim.below(2), _ => any_juror())).keys()
 }
 
-// A request that every build has had. It names one of the latest panels, or the next.
-fn any_old_request(panel_count: Size) -> Request {
+// A request that a log of version 1 could hold. It names one of the latest panels, or the next.
+fn any_version_1_request(panel_count: Size) -> Request {
   panel = PanelName("room-{panel_count - Sim.below(3)}")
   match Sim.below(7) {
     0 => :summon(any_jurors())
@@ -192,7 +192,7 @@ fn any_request(panel_count: Size) -> Request {
     0 => :draw_for(panel, PanelSize(1 + Sim.below(2)), other)
     1 => :extend(panel, PanelSize(1 + Sim.below(5)))
     2 => :reseat(panel, any_jurors())
-    else => any_old_request(panel_count)
+    else => any_version_1_request(panel_count)
   }
 }
 
@@ -249,13 +249,14 @@ test "a term agrees with the model, is the same after it's saved, and replays fr
   })
 }
 
-// These are saved as a Pool and a Term were before version 2, but have none of their claims.
-data OldJuror { place: pool.Place, deferred_to: Date? = none }
-data OldPanel { drawn: List<JurorId>, is_open: Bool }
-data OldPool { seed: Seed, jurors: Map<JurorId, OldJuror>, panels: Map<PanelName, OldPanel> }
-data OldTerm { pool: OldPool, log: List<Entry>, log_weight: Int }
+// These are saved as a Pool and a Term were in version 1, before there was late service, but have
+// none of their claims.
+data JurorV1 { place: pool.Place, deferred_to: Date? = none }
+data PanelV1 { drawn: List<JurorId>, is_open: Bool }
+data LoosePoolV1 { seed: Seed, jurors: Map<JurorId, JurorV1>, panels: Map<PanelName, PanelV1> }
+data LooseTermV1 { pool: LoosePoolV1, log: List<Entry>, log_weight: Int }
 
-OldTerm is Bytes
+LooseTermV1 is Bytes
 
 // These are saved as a Pool and a Term are now.
 data LoosePool {
@@ -271,10 +272,10 @@ LooseTerm is Bytes {
   is_saved = true
   version = 2
 
-  fn upgrade(take old: OldTerm) -> LooseTerm { in_new_form(old) }
+  fn upgrade(take old: LooseTermV1) -> LooseTerm { in_version_2(old) }
 }
 
-fn in_new_form(saved: OldTerm) -> LooseTerm {
+fn in_version_2(saved: LooseTermV1) -> LooseTerm {
   var loose = LoosePool { seed: saved.pool.seed, jurors: Map() }
   for id, juror in saved.pool.jurors {
     loose.jurors[id] = pool.Juror { place: juror.place, deferred_to: juror.deferred_to }
@@ -287,34 +288,34 @@ fn in_new_form(saved: OldTerm) -> LooseTerm {
   LooseTerm { pool: loose, log: saved.log, log_weight: saved.log_weight }
 }
 
-fn saved_by_old_build(term: Term) -> List<u8> {
-  var saved = OldPool { seed: term.pool.seed, jurors: Map(), panels: Map() }
+fn saved_as_version_1(term: Term) -> List<u8> {
+  var saved = LoosePoolV1 { seed: term.pool.seed, jurors: Map(), panels: Map() }
   for id, juror in term.pool.jurors {
-    saved.jurors[id] = OldJuror { place: juror.place, deferred_to: juror.deferred_to }
+    saved.jurors[id] = JurorV1 { place: juror.place, deferred_to: juror.deferred_to }
   }
 
   for name, panel in term.pool.panels {
-    saved.panels[name] = OldPanel { drawn: panel.drawn, is_open: panel.is_open }
+    saved.panels[name] = PanelV1 { drawn: panel.drawn, is_open: panel.is_open }
   }
 
-  bytes.encode(OldTerm { pool: saved, log: term.log, log_weight: term.log_weight })
+  bytes.encode(LooseTermV1 { pool: saved, log: term.log, log_weight: term.log_weight })
 }
 
-test "a term that the old build saved loads as if this build had made it" {
+test "a term that was saved before there was late service loads as if this build had made it" {
   simulate(() => {
     var term = Term("spring")
     for _ in 0..120 {
-      request = any_old_request(term.pool.panels.size)
+      request = any_version_1_request(term.pool.panels.size)
 
-      // The old build refused this.
+      // This is late service, which was refused then.
       if request is :serve(name, _) and term.pool.panels.get(name)?.is_open == false { continue }
       _ = term.execute(Command { today: any_date(), request }) catch _ {}
     }
 
-    // It didn't save which panel a deferral took a juror off.
+    // Version 1 didn't save which panel a deferral took a juror off.
     var expected = bytes.try_decode<LooseTerm>(bytes.encode(term)) else panic("it doesn't load")
     for _, edit juror in expected.pool.jurors { juror.taken_off = none }
-    loaded = bytes.try_decode<Term>(saved_by_old_build(term)) else panic("it doesn't load")
+    loaded = bytes.try_decode<Term>(saved_as_version_1(term)) else panic("it doesn't load")
     expect loaded == bytes.try_decode<Term>(bytes.encode(expected))
   })
 }
@@ -326,11 +327,11 @@ test "a saved term isn't loaded with a juror on a closed or missing panel, or a 
     ("cho", true, 0, false),
     ("lee", true, 1, false),
   )
-  var saved = OldPool { seed: "spring", jurors: Map(), panels: Map() }
-  saved.jurors["A"] = OldJuror { place: :on_panel(PanelName(name)) }
-  saved.panels["lee"] = OldPanel { drawn: ["A"], is_open }
-  old_term = OldTerm { pool: saved, log: [], log_weight }
-  encoded = each(bytes.encode(in_new_form(old_term)), bytes.encode(old_term))
+  var saved = LoosePoolV1 { seed: "spring", jurors: Map(), panels: Map() }
+  saved.jurors["A"] = JurorV1 { place: :on_panel(PanelName(name)) }
+  saved.panels["lee"] = PanelV1 { drawn: ["A"], is_open }
+  version_1 = LooseTermV1 { pool: saved, log: [], log_weight }
+  encoded = each(bytes.encode(in_version_2(version_1)), bytes.encode(version_1))
   expect (bytes.try_decode<Term>(encoded) is not none) == is_loaded
 }
 
