@@ -355,13 +355,6 @@ pub fn Pool.members(self, name: PanelName) -> List<JurorId> {
   @panel(name).drawn.filter(id => @is_on_panel(id, name))
 }
 
-// No clerk is shown a juror whom another panel's clerk is shown too.
-pub proof fn nobody_is_on_two_panels(pool: Pool, first: PanelName, second: PanelName) {
-  require first != second, pool.panels.has(first), pool.panels.has(second)
-
-  claim every id in pool.members(first) { not pool.members(second).has(id) }
-}
-
 pub spec fn Pool.place_of(self, id: JurorId) -> Place? { @jurors.get(id)?.place }
 
 fn Pool.is_on_panel(self, id: JurorId, name: PanelName) -> Bool {

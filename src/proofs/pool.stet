@@ -1,5 +1,12 @@
 part of pool
 
+// No clerk is shown a juror whom another panel's clerk is shown too.
+pub proof fn nobody_is_on_two_panels(pool: Pool, first: PanelName, second: PanelName) {
+  require first != second, pool.panels.has(first), pool.panels.has(second)
+
+  claim every id in pool.members(first) { not pool.members(second).has(id) }
+}
+
 proof fn opening_repeats_nobody(
   before: Pool,
   after: Pool,
