@@ -2,7 +2,7 @@
 //
 // The state machine doesn't undo a refused request, so each method makes all of its checks before
 // its first edit.
-part proofs/pool
+part pool_spec, proofs/pool
 
 import bytes { Bytes }
 import time { Date }
@@ -99,119 +99,6 @@ pub type Pool {
     if (old self).trials_have_no_repeats() { @trials_have_no_repeats() }
   }
 
-// Whoever is on a panel, or was when it closed, was drawn for it, and no panel lists anyone twice.
-// A new pool has this, and each method keeps it. It isn't a plain claim on Pool, because those are
-// tested whenever a pool is loaded, and for the largest panel that took most of a minute.
-pub spec fn Pool.panels_match_places(self) -> Bool {
-  (every _, panel in @panels { panel.drawn.all_distinct(id => id) })
-    and (every _, panel in @panels {
-      every id in panel.released { panel.drawn.has(id) }
-    })
-    and every id, juror in @jurors {
-      if juror.place is :on_panel(name) { @panels.get(name) is some(panel) and panel.drawn.has(id) }
-    }
-}
-
-// No juror has been drawn twice for one trial, whether for one of its panels or for two. Like the
-// rule above, it would take too long to test whenever a pool is loaded.
-pub spec fn Pool.trials_have_no_repeats(self) -> Bool {
-  every name, panel in @panels {
-    panel.drawn.all_distinct(id => id) and every other_name, other in @panels {
-      if other_name != name and @trial_of(other_name) == @trial_of(name) {
-        every id in panel.drawn { not other.drawn.has(id) }
-      }
-    }
-  }
-}
-
-spec fn may_move(from: Place, to: Place) -> Bool {
-  match from {
-    :in_pool => true
-    :on_panel(name) => if to is :on_panel(other) { other == name }
-    :served => to is :served
-  }
-}
-
-// Who may be drawn, in the words of SPEC.md.
-pub spec fn may_be_drawn(juror: Juror, today: Date) -> Bool {
-  is_deferred = juror.deferred_to is some(date) and today < date
-  juror.place is not :on_panel(_) and juror.place is not :served and not is_deferred
-}
-
-// A trial goes by the name of the panel that began it.
-pub spec fn Pool.trial_of(self, name: PanelName) -> PanelName {
-  if @panels.get(name) is some(panel) and panel.first_of_trial is some(first) {
-    first
-  } else {
-    name
-  }
-}
-
-// Some panel of the same trial as `other` has drawn this juror, whether or not they're still on it.
-pub spec fn Pool.was_drawn_for(self, id: JurorId, other: PanelName) -> Bool {
-  any name, panel in @panels { @trial_of(name) == @trial_of(other) and panel.drawn.has(id) }
-}
-
-// Who may be drawn for the same trial as the panel `other`, or for a new trial if that's none.
-pub spec fn Pool.is_eligible(self, id: JurorId, other: PanelName?, today: Date) -> Bool {
-  @jurors.get(id) is some(juror)
-    and may_be_drawn(juror, today)
-    and if other is some(name) { not @was_drawn_for(id, name) }
-}
-
-pub spec fn Pool.eligible_count(self, other: PanelName?, today: Date) -> Int {
-  @jurors.keys().filter(id => @is_eligible(id, other, today)).size
-}
-
-// The list has each eligible juror once, and nobody else.
-spec fn Pool.are_all_eligible(self, ids: [JurorId], other: PanelName?, today: Date) -> Bool {
-  ids.size == @eligible_count(other, today)
-    and ids.all_distinct(id => id)
-    and every id: JurorId { ids.has(id) == @is_eligible(id, other, today) }
-}
-
-// The jurors in `ids` have now moved to `place`, and nothing else about any juror has changed.
-pub spec fn only_moved(
-  before: Map<JurorId, Juror>,
-  after: Map<JurorId, Juror>,
-  ids: [JurorId],
-  place: Place,
-) -> Bool {
-  every id: JurorId {
-    if ids.has(id) {
-      before.get(id) is some(was) and after.get(id) == Juror { ..was, place, taken_off: none }
-    } else {
-      after.get(id) == before.get(id)
-    }
-  }
-}
-
-// The jurors in `ids` are now in the pool with no deferral, and nobody else is new or has changed.
-pub spec fn only_added(
-  before: Map<JurorId, Juror>,
-  after: Map<JurorId, Juror>,
-  ids: [JurorId],
-) -> Bool {
-  every id: JurorId {
-    if ids.has(id) {
-      after.get(id) == Juror { place: :in_pool, deferred_to: none, taken_off: none }
-    } else {
-      after.get(id) == before.get(id)
-    }
-  }
-}
-
-// The panel with this name is now `panel`, and no other is new or has changed.
-pub spec fn only_set(
-  before: Map<PanelName, Panel>,
-  after: Map<PanelName, Panel>,
-  name: PanelName,
-  panel: Panel,
-) -> Bool {
-  after.get(name) == panel
-    and every other: PanelName { other == name or after.get(other) == before.get(other) }
-}
-
 pub Pool is Bytes
 
 pub fn Pool.new(seed: Seed) -> Pool {
@@ -258,6 +145,10 @@ pub fn Pool.juror(self, id: JurorId) -> Juror {
 
 pub fn Pool.panel(self, name: PanelName) -> Panel {
   @panels.get(name) else fail Refusal.no_such_panel(name)
+}
+
+fn Pool.check_open(self, name: PanelName) {
+  if not @panel(name).is_open { fail Refusal.panel_closed(name) }
 }
 
 // The jurors that a draw for a new trial would choose among.
@@ -354,8 +245,6 @@ pub fn Pool.members(self, name: PanelName) -> List<JurorId> {
 
   @panel(name).drawn.filter(id => @is_on_panel(id, name))
 }
-
-pub spec fn Pool.place_of(self, id: JurorId) -> Place? { @jurors.get(id)?.place }
 
 fn Pool.is_on_panel(self, id: JurorId, name: PanelName) -> Bool {
   @jurors.get(id) is some(juror) and juror.place == :on_panel(name)
@@ -483,65 +372,6 @@ fn Pool.pick(self, count: PanelSize, other: PanelName?, today: Date) -> List<Jur
   lottery.pick(@seed, @panels.size + @extension_count + 1, candidates, count)
 }
 
-fn move_to(edit jurors: Map<JurorId, Juror>, ids: [JurorId], place: Place) {
-  proved require every id in ids { jurors.has(id) }
-
-  claim only_moved(old jurors, jurors, ids, place)
-  claim jurors.keys() == (old jurors).keys()
-
-  for id in ids {
-    edit juror = jurors[id]
-    juror.place = place
-    juror.taken_off = none
-  }
-}
-
-// These jurors now follow the panel's earlier ones, and nothing else about any panel has changed.
-pub spec fn only_extended(before: Pool, after: Pool, name: PanelName, drawn: [JurorId]) -> Bool {
-  before.panels.get(name) is some(was)
-    and after.panels.get(name) is some(now)
-    and now.drawn == was.drawn + drawn
-    and now == Panel { ..was, drawn: now.drawn }
-    and only_set(before.panels, after.panels, name, now)
-    and after.panels.keys() == before.panels.keys()
-}
-
-// There's a new, open panel of these jurors, after the others, and none of those has changed. It's
-// in the same trial as `other`, or begins its own.
-pub spec fn only_opened(
-  before: Pool,
-  after: Pool,
-  name: PanelName,
-  other: PanelName?,
-  drawn: [JurorId],
-) -> Bool {
-  after.panels.get(name) is some(panel)
-    and panel.is_open
-    and panel.drawn == drawn
-    and panel.released.is_empty()
-    and after.trial_of(name) == (if other is some(asked) { before.trial_of(asked) } else { name })
-    and only_set(before.panels, after.panels, name, panel)
-    and after.panels.keys() == before.panels.keys() + [name]
-}
-
-pub spec fn Pool.draw_count(self) -> Int { @panels.size + @extension_count }
-
-// In the term's next draw, these jurors' tickets are in order, and nobody else who is eligible has
-// a lower one.
-pub spec fn Pool.has_lowest_tickets(
-  self,
-  drawn: [JurorId],
-  other: PanelName?,
-  today: Date,
-) -> Bool {
-  draw_number = @draw_count() + 1
-  lottery.is_lowest_first(@seed, draw_number, drawn) and every id, _ in @jurors {
-    if @is_eligible(id, other, today) {
-      drawn.has(id) or lottery.is_outranked(@seed, draw_number, id, drawn)
-    }
-  }
-}
-
 // Sends jurors back from a panel to the pool.
 pub fn Pool.excuse(edit self, name: PanelName, ids: [JurorId]) {
   claim succeeds == (old self).has_on_open_panel(name, ids)
@@ -553,6 +383,13 @@ pub fn Pool.excuse(edit self, name: PanelName, ids: [JurorId]) {
 
   @check_members(name, ids)
   move_to(edit @jurors, ids, :in_pool)
+}
+
+fn Pool.check_members(self, name: PanelName, ids: [JurorId]) {
+  @check_open(name)
+  for id in ids {
+    if not @is_on_panel(id, name) { fail Refusal.not_on_panel(id) }
+  }
 }
 
 // Puts jurors back on an open panel that drew them. Its list of those drawn still has them, so
@@ -571,6 +408,23 @@ pub fn Pool.reseat(edit self, name: PanelName, ids: [JurorId], today: Date) {
 
   @check_reseating(name, ids, today)
   move_to(edit @jurors, ids, :on_panel(name))
+}
+
+fn Pool.check_reseating(self, name: PanelName, ids: [JurorId], today: Date) {
+  @check_open(name)
+  drawn = Set.of(@panels[name].drawn)  // A line can name thousands, and a panel can be the pool.
+  for id in ids {
+    juror = @jurors.get(id) else fail Refusal.not_drawn(id)
+    if not drawn.has(id) { fail Refusal.not_drawn(id) }
+    match juror.place {
+      :in_pool if juror.deferred_to is some(date) and today < date =>
+        fail Refusal.deferred(id, date)
+      :in_pool => {}
+      :on_panel(other) if other == name => fail Refusal.already_seated(id)
+      :on_panel(other) => fail Refusal.on_panel(id, other)
+      :served => fail Refusal.already_served(id)
+    }
+  }
 }
 
 // Keeps a juror out of draws before `date`, and takes them off their panel if they're on one. It
@@ -605,21 +459,6 @@ pub fn Pool.defer(edit self, id: JurorId, date: Date, today: Date) -> PanelName?
   taken_off
 }
 
-pub spec fn Pool.may_defer(self, id: JurorId, date: Date, today: Date) -> Bool {
-  @place_of(id) is some(place)
-    and place is not :served
-    and (today <= date or @panel_left_by(id, date) is not none)
-}
-
-// The panel that a deferral to this date took the juror off, if it's still open, and they haven't
-// moved or been given another date since.
-pub spec fn Pool.panel_left_by(self, id: JurorId, date: Date) -> PanelName? {
-  juror = try @jurors.get(id)
-  name = try juror.taken_off
-  panel = try @panels.get(name)
-  if panel.is_open and juror.place is :in_pool and juror.deferred_to == date { name } else { none }
-}
-
 // Records that these members of a panel were chosen to serve, which finishes their term. If the
 // panel has closed, its members are those who were on it then.
 pub fn Pool.serve(edit self, name: PanelName, ids: [JurorId]) {
@@ -633,6 +472,22 @@ pub fn Pool.serve(edit self, name: PanelName, ids: [JurorId]) {
 
   @check_service(name, ids)
   move_to(edit @jurors, ids, :served)
+}
+
+// A deferred juror is still in the pool, so a deferral is no obstacle once the panel has closed.
+fn Pool.check_service(self, name: PanelName, ids: [JurorId]) {
+  panel = @panels.get(name) else fail Refusal.no_such_panel(name)
+  for id in ids {
+    juror = @jurors.get(id) else fail Refusal.not_on_panel(id)
+    was_released = not panel.is_open and panel.released.has(id)
+    match juror.place {
+      :on_panel(other) if other == name => {}
+      :in_pool if was_released => {}
+      :on_panel(other) if was_released => fail Refusal.on_panel(id, other)
+      :served if panel.drawn.has(id) => fail Refusal.already_served(id)
+      else => fail Refusal.not_on_panel(id)
+    }
+  }
 }
 
 // Ends a panel. Those who are still on it go back to the pool, and the panel remembers them, in
@@ -667,78 +522,15 @@ pub fn Pool.close(edit self, name: PanelName) {
   @panels[name].released = released
 }
 
-// This panel is now closed and remembers just who was on it, and no other is new or has changed.
-pub spec fn only_closed(before: Pool, after: Pool, name: PanelName) -> Bool {
-  before.panels.get(name) is some(was)
-    and after.panels.get(name) is some(now)
-    and now.drawn == was.drawn
-    and now.first_of_trial == was.first_of_trial
-    and not now.is_open
-    and only_set(before.panels, after.panels, name, now)
-    and every id: JurorId {
-      now.released.has(id) == (before.place_of(id) == :on_panel(name))
-    }
-}
+fn move_to(edit jurors: Map<JurorId, Juror>, ids: [JurorId], place: Place) {
+  proved require every id in ids { jurors.has(id) }
 
-pub spec fn Pool.has_on_open_panel(self, name: PanelName, ids: [JurorId]) -> Bool {
-  @panels.get(name) is some(panel) and panel.is_open and every id in ids {
-    @jurors.get(id) is some(juror) and juror.place == :on_panel(name)
-  }
-}
+  claim only_moved(old jurors, jurors, ids, place)
+  claim jurors.keys() == (old jurors).keys()
 
-pub spec fn Pool.may_serve_late(self, name: PanelName, ids: [JurorId]) -> Bool {
-  @panels.get(name) is some(panel)
-    and not panel.is_open
-    and every id in ids { panel.released.has(id) and @place_of(id) == :in_pool }
-}
-
-// The panel is open and drew these jurors, and each is as free as a draw would need them to be.
-pub spec fn Pool.may_reseat(self, name: PanelName, ids: [JurorId], today: Date) -> Bool {
-  @panels.get(name) is some(panel) and panel.is_open and every id in ids {
-    panel.drawn.has(id) and @jurors.get(id) is some(juror) and may_be_drawn(juror, today)
-  }
-}
-
-fn Pool.check_open(self, name: PanelName) {
-  if not @panel(name).is_open { fail Refusal.panel_closed(name) }
-}
-
-fn Pool.check_members(self, name: PanelName, ids: [JurorId]) {
-  @check_open(name)
   for id in ids {
-    if not @is_on_panel(id, name) { fail Refusal.not_on_panel(id) }
-  }
-}
-
-fn Pool.check_reseating(self, name: PanelName, ids: [JurorId], today: Date) {
-  @check_open(name)
-  drawn = Set.of(@panels[name].drawn)  // A line can name thousands, and a panel can be the pool.
-  for id in ids {
-    juror = @jurors.get(id) else fail Refusal.not_drawn(id)
-    if not drawn.has(id) { fail Refusal.not_drawn(id) }
-    match juror.place {
-      :in_pool if juror.deferred_to is some(date) and today < date =>
-        fail Refusal.deferred(id, date)
-      :in_pool => {}
-      :on_panel(other) if other == name => fail Refusal.already_seated(id)
-      :on_panel(other) => fail Refusal.on_panel(id, other)
-      :served => fail Refusal.already_served(id)
-    }
-  }
-}
-
-// A deferred juror is still in the pool, so a deferral is no obstacle once the panel has closed.
-fn Pool.check_service(self, name: PanelName, ids: [JurorId]) {
-  panel = @panels.get(name) else fail Refusal.no_such_panel(name)
-  for id in ids {
-    juror = @jurors.get(id) else fail Refusal.not_on_panel(id)
-    was_released = not panel.is_open and panel.released.has(id)
-    match juror.place {
-      :on_panel(other) if other == name => {}
-      :in_pool if was_released => {}
-      :on_panel(other) if was_released => fail Refusal.on_panel(id, other)
-      :served if panel.drawn.has(id) => fail Refusal.already_served(id)
-      else => fail Refusal.not_on_panel(id)
-    }
+    edit juror = jurors[id]
+    juror.place = place
+    juror.taken_off = none
   }
 }
