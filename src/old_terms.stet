@@ -1,24 +1,42 @@
-// Terms that were saved before a closed panel remembered who was still on it. Their logs have
-// what's needed to work that out.
-import bytes { Bytes }
-import ./names { JurorId, PanelName }
-import ./pool { Pool }
-import ./promises
+// Upgrades the pool of a version 1 term, whose closed panels don't say whom they released. This is
+// part of pool because no other module can build a Pool.
+part of pool
+
 import ./term { Entry }
 
-pub type TermV1 {
-  pub readonly pool: Pool,
-  pub readonly log: List<Entry> = [],
-  pub readonly log_weight: Int = 0,
-}
-  claim @log_weight == promises.weight_of(@log)
-  claim @pool.extension_count == @log.count(entry => entry.command.request is :extend(_, _))
+// A closed panel released everyone who was drawn for it and didn't leave early.
+pub fn with_released(saved: Pool, log: [Entry]) -> Pool {
+  claim differs_only_in_released(saved, result)
+  claim if saved.panels_match_places() { result.panels_match_places() }
+  claim if saved.trials_have_no_repeats() { result.trials_have_no_repeats() }
 
-pub TermV1 is Bytes
+  leavers = early_leavers(log)
+  var panels = saved.panels
+  for name, edit panel in panels {
+    if not panel.is_open {
+      panel.released = Set.of(panel.drawn.filter(id => not leavers.has((name, id))))
+    }
+  }
+
+  Pool { ..saved, panels }
+}
+
+pub spec fn differs_only_in_released(before: Pool, after: Pool) -> Bool {
+  after.seed == before.seed
+    and identical(after.jurors, before.jurors)
+    and after.extension_count == before.extension_count
+    and after.panels.keys() == before.panels.keys()
+    and every name, was in before.panels {
+      after.panels.get(name) is some(now)
+        and now.drawn == was.drawn
+        and now.is_open == was.is_open
+        and now.first_of_trial == was.first_of_trial
+    }
+}
 
 // The jurors who were excused, deferred or recorded as serving while their panel was open. Running
 // the log's draws again would tell us too, but could keep the server down for minutes.
-pub fn early_leavers(log: [Entry]) -> Set<(PanelName, JurorId)> {
+fn early_leavers(log: [Entry]) -> Set<(PanelName, JurorId)> {
   var leavers = Set<(PanelName, JurorId)>()
   var latest_panels = Map<JurorId, PanelName>(), closed = Set<PanelName>()
   for entry in log {

@@ -2,7 +2,7 @@
 //
 // The state machine doesn't undo a refused request, so each method makes all of its checks before
 // its first edit.
-part pool_spec, proofs/pool
+part old_terms, pool_spec, proofs/pool
 
 import bytes { Bytes }
 import time { Date }
@@ -107,36 +107,6 @@ pub fn Pool.new(seed: Seed) -> Pool {
   claim result.panels_match_places() and result.trials_have_no_repeats()
 
   Pool { seed }
-}
-
-// Upgrades a pool whose closed panels don't say whom they released. That's everyone who was drawn
-// and didn't leave early.
-pub fn with_released(saved: Pool, early_leavers: Set<(PanelName, JurorId)>) -> Pool {
-  claim differs_only_in_released(saved, result)
-  claim if saved.panels_match_places() { result.panels_match_places() }
-  claim if saved.trials_have_no_repeats() { result.trials_have_no_repeats() }
-
-  var panels = saved.panels
-  for name, edit panel in panels {
-    if not panel.is_open {
-      panel.released = Set.of(panel.drawn.filter(id => not early_leavers.has((name, id))))
-    }
-  }
-
-  Pool { ..saved, panels }
-}
-
-pub spec fn differs_only_in_released(before: Pool, after: Pool) -> Bool {
-  after.seed == before.seed
-    and identical(after.jurors, before.jurors)
-    and after.extension_count == before.extension_count
-    and after.panels.keys() == before.panels.keys()
-    and every name, was in before.panels {
-      after.panels.get(name) is some(now)
-        and now.drawn == was.drawn
-        and now.is_open == was.is_open
-        and now.first_of_trial == was.first_of_trial
-    }
 }
 
 pub fn Pool.juror(self, id: JurorId) -> Juror {

@@ -4,7 +4,6 @@ part proofs/term
 import bytes { Bytes }
 import time { Date }
 import ./names { JurorId, PanelName, Seed }
-import ./old_terms { TermV1 }
 import ./pool { PanelSize, Pool }
 import ./promises
 import ./refusal { Refusal }
@@ -91,10 +90,17 @@ pub Term is Bytes {
     claim if old.pool.panels_match_places() { result.pool.panels_match_places() }
     claim if old.pool.trials_have_no_repeats() { result.pool.trials_have_no_repeats() }
 
-    upgraded = pool.with_released(old.pool, old_terms.early_leavers(old.log))
+    upgraded = pool.with_released(old.pool, old.log)
     Term { pool: upgraded, log: old.log, log_weight: old.log_weight }
   }
 }
+
+// A term that was saved before there was late service.
+type TermV1 { pool: Pool, log: List<Entry> = [], log_weight: Int = 0 }
+  claim @log_weight == promises.weight_of(@log)
+  claim @pool.extension_count == @log.count(entry => entry.command.request is :extend(_, _))
+
+pub TermV1 is Bytes
 
 pub fn Term.new(seed: Seed) -> Term {
   claim result.pool.seed == seed and result.log.is_empty()
