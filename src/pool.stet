@@ -23,8 +23,13 @@ pub data Juror {
   taken_off: PanelName? = none,  // the panel that this deferral took them off, until they next move
 }
 
-pub fn Juror.is_available(self, today: Date) -> Bool {
-  @place is :in_pool and (@deferred_to else today) <= today
+// The date that the juror is waiting for, if a deferral holds today.
+pub fn Juror.waiting_for(self, today: Date) -> Date? {
+  if @deferred_to is some(date) and today < date { date } else { none }
+}
+
+fn Juror.is_available(self, today: Date) -> Bool {
+  @place is :in_pool and @waiting_for(today) is none
 }
 
 pub data Panel {
@@ -387,8 +392,7 @@ fn Pool.check_reseating(self, name: PanelName, ids: [JurorId], today: Date) {
     juror = @jurors.get(id) else fail Refusal.not_drawn(id)
     if not drawn.has(id) { fail Refusal.not_drawn(id) }
     match juror.place {
-      :in_pool if juror.deferred_to is some(date) and today < date =>
-        fail Refusal.deferred(id, date)
+      :in_pool if juror.waiting_for(today) is some(date) => fail Refusal.deferred(id, date)
       :in_pool => {}
       :on_panel(other) if other == name => fail Refusal.already_seated(id)
       :on_panel(other) => fail Refusal.on_panel(id, other)

@@ -116,8 +116,7 @@ fn look_up(term: Term, query: Query) -> Reply {
 
 fn describe_juror(juror: Juror, today: Date) -> Text {
   match juror.place {
-    :in_pool if juror.deferred_to is some(date) and not juror.is_available(today) =>
-      "deferred {date}"
+    :in_pool if juror.waiting_for(today) is some(date) => "deferred {date}"
     :in_pool => "available"
     :on_panel(name) => "on-panel {name}"
     :served => "served"
