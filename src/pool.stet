@@ -118,7 +118,8 @@ pub fn Pool.juror(self, id: JurorId) -> Juror {
   @jurors.get(id) else fail Refusal.no_such_juror(id)
 }
 
-pub fn Pool.panel(self, name: PanelName) -> Panel {
+// The panel is borrowed, since it may list the whole pool.
+pub fn Pool.panel(self, name: PanelName) -> read Panel {
   @panels.get(name) else fail Refusal.no_such_panel(name)
 }
 
@@ -197,10 +198,7 @@ pub fn Pool.trial(self, name: PanelName) -> List<PanelName> {
   names
 }
 
-fn Pool.first_of_trial(self, name: PanelName) -> PanelName {
-  panel = @panels.get(name) else fail Refusal.no_such_panel(name)
-  panel.first_of_trial else name
-}
+fn Pool.first_of_trial(self, name: PanelName) -> PanelName { @panel(name).first_of_trial else name }
 
 // The jurors who are still on a panel, in the order that they were drawn.
 pub fn Pool.members(self, name: PanelName) -> List<JurorId> {
@@ -450,7 +448,7 @@ pub fn Pool.serve(edit self, name: PanelName, ids: [JurorId]) {
 
 // A deferred juror is still in the pool, so a deferral is no obstacle once the panel has closed.
 fn Pool.check_service(self, name: PanelName, ids: [JurorId]) {
-  panel = @panels.get(name) else fail Refusal.no_such_panel(name)
+  panel = @panel(name)
   for id in ids {
     juror = @jurors.get(id) else fail Refusal.not_on_panel(id)
     was_released = not panel.is_open and panel.released.has(id)
