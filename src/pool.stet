@@ -39,6 +39,10 @@ pub data Panel {
   first_of_trial: PanelName? = none,  // the panel that began its trial, unless this one did
 }
 
+// The name of the panel that began this one's trial, given this one's own. It's borrowed, since a
+// draw for a trial asks this of every panel.
+fn Panel.trial_name(self, name: PanelName) -> read PanelName { @first_of_trial else name }
+
 pub type PanelSize = Int where it >= 1
 
 pub type Pool {
@@ -189,16 +193,14 @@ pub fn Pool.trial(self, name: PanelName) -> List<PanelName> {
     fails Refusal.no_such_panel(missing) and missing == name
   }
 
-  first = @first_of_trial(name)
+  first = @panel(name).trial_name(name)
   var names = List<PanelName>()
   for other, panel in @panels {
-    if (panel.first_of_trial else other) == first { names.push(other) }
+    if panel.trial_name(other) == first { names.push(other) }
   }
 
   names
 }
-
-fn Pool.first_of_trial(self, name: PanelName) -> PanelName { @panel(name).first_of_trial else name }
 
 // The jurors who are still on a panel, in the order that they were drawn.
 pub fn Pool.members(self, name: PanelName) -> List<JurorId> {
@@ -273,7 +275,12 @@ pub fn Pool.draw(
   claim if succeeds { (old self).has_lowest_tickets(result, other, today) }
 
   if @panels.has(name) { fail Refusal.panel_exists(name) }
-  first_of_trial: PanelName? = if other is some(asked) { @first_of_trial(asked) } else { none }
+  first_of_trial: PanelName? = if other is some(asked) {
+    @panel(asked).trial_name(asked)
+  } else {
+    none
+  }
+
   drawn = @pick(size, other, today)
   move_to(edit @jurors, drawn, :on_panel(name))
   @panels[name] = Panel { drawn, first_of_trial }
