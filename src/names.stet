@@ -10,28 +10,23 @@ pub type PanelName = Text where is_panel_name(it)
 
 pub type Seed = Text where is_seed(it), "must be 1 to 256 ASCII characters, with no spaces"
 
-// Writes jurors for the end of a line, with a space before each.
-pub fn listed(ids: [JurorId]) -> Text {
-  claim result.bytes == spaced(as_words(ids))
+// Writes jurors or panels for the end of a line, with a space before each.
+pub fn listed(names: [Text]) -> Text {
+  claim result.bytes == spaced(as_words(names))
 
-  // A reader who splits it at the spaces gets the same jurors, in the same order.
-  claim result.bytes.word_list() == as_words(ids) by { spaced_splits_back(as_words(ids), []) }
+  // A reader who splits it at the spaces gets the same jurors or panels, in the same order.
+  claim if every name in names { is_juror_id(name) or is_panel_name(name) } {
+    result.bytes.word_list() == as_words(names)
+  } by {
+    spaced_splits_back(as_words(names), [])
+  }
 
   var text = ""
-  for id in ids { text.add(" {id}") }
+  for name in names { text.add(" {name}") }
   text
 }
 
-pub spec fn as_words(ids: [JurorId]) -> [[u8]] { ids.map(id => id.bytes) }
-
-// Writes panels' names in the same way.
-pub fn listed_panels(panels: [PanelName]) -> Text {
-  claim result.bytes == spaced(panels.map(name => name.bytes))
-
-  var text = ""
-  for name in panels { text.add(" {name}") }
-  text
-}
+pub spec fn as_words(names: [Text]) -> [[u8]] { names.map(name => name.bytes) }
 
 fn is_juror_id(text: Str) -> Bool {
   1 <= text.size <= 32 and text.bytes.all(c => c is 'A'..='Z' | '0'..='9' | '-')

@@ -42,7 +42,7 @@ pub fn answer(term: Term, query: Query) -> Reply {
   }
 
   claim if query is :trial(name) and term.pool.trial(name) returns panels {
-    result.text.bytes == "OK".bytes + spaced(panels.map(panel => panel.bytes)) + "\n"
+    result.text.bytes == "OK".bytes + spaced(as_words(panels)) + "\n"
   }
 
   claim if query is :members(name) and term.pool.members(name) returns members {
@@ -106,7 +106,7 @@ fn look_up(term: Term, query: Query) -> Reply {
     :juror(id, today) => "OK {describe_juror(term.pool.juror(id), today)}\n"
     :panel(name) => "OK {describe_panel(term.pool.panel(name))}\n"
     :members(name) => "OK{names.listed(term.pool.members(name))}\n"
-    :trial(name) => "OK{names.listed_panels(term.pool.trial(name))}\n"
+    :trial(name) => "OK{names.listed(term.pool.trial(name))}\n"
     :log => return Reply { text: "OK {term.log.size}\n", rest: log_query(0, term.log.size) }
     :log_entries(from, to) => return log_part(term.log, from, to)
   }
