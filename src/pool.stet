@@ -501,6 +501,8 @@ pub fn Pool.close(edit self, name: PanelName) {
   @panels[name].released = released
 }
 
+// A move also clears `taken_off`, so that repeating an old deferral can't name a panel that the
+// juror has since rejoined, or left behind for another.
 fn move_to(edit jurors: Map<JurorId, Juror>, ids: [JurorId], place: Place) {
   proved require every id in ids { jurors.has(id) }
 

@@ -116,15 +116,15 @@ pub spec fn Pool.may_reseat(self, name: PanelName, ids: [JurorId], today: Date) 
 }
 
 pub spec fn Pool.may_defer(self, id: JurorId, date: Date, today: Date) -> Bool {
-  @place_of(id) is some(place)
-    and place is not :served
-    and (today <= date or @panel_left_by(id, date) is not none)
+  is_repeat = @place_of(id) == :in_pool and @taken_off_by(id, date) is not none
+  @place_of(id) is some(place) and place is not :served and (today <= date or is_repeat)
 }
 
-// The panel that a deferral to this date took the juror off, if it's still open, and they haven't
-// moved or been given another date since.
-pub spec fn Pool.panel_left_by(self, id: JurorId, date: Date) -> PanelName? {
+// The open panel that a deferral to this date takes the juror off, or already has if they haven't
+// moved or been given another date since. Its courtroom has to be told.
+pub spec fn Pool.taken_off_by(self, id: JurorId, date: Date) -> PanelName? {
   juror = try @jurors.get(id)
+  if juror.place is :on_panel(current) { return current }
   name = try juror.taken_off
   panel = try @panels.get(name)
   if panel.is_open and juror.place is :in_pool and juror.deferred_to == date { name } else { none }
@@ -153,7 +153,8 @@ pub spec fn only_added(
   }
 }
 
-// The jurors in `ids` have now moved to `place`, and nothing else about any juror has changed.
+// The jurors in `ids` have now moved to `place`, and no longer record a panel that a deferral took
+// them off. Their deferral dates are as they were, and no other juror has changed.
 pub spec fn only_moved(
   before: Map<JurorId, Juror>,
   after: Map<JurorId, Juror>,

@@ -154,14 +154,8 @@ spec fn reseating_obstacle(
   if juror.deferred_to is some(date) and today < date { :deferred(id, date) } else { none }
 }
 
-// The panel whose courtroom has to be told that a deferral took one of its jurors.
-pub spec fn panel_to_tell(before: Pool, request: Request) -> PanelName? {
-  :defer(id, date) = request else return none
-  if before.place_of(id) is some(:on_panel(name)) { name } else { before.panel_left_by(id, date) }
-}
-
 pub spec fn reply_to(receipt: Receipt) -> [u8] {
-  match receipt.off_panel {
+  match receipt.taken_off {
     some(name) => "OK off-panel ".bytes + name.bytes + "\n"
     none => "OK".bytes + spaced(as_words(receipt.drawn)) + "\n"
   }
@@ -189,11 +183,7 @@ pub spec fn is_outcome(before: Pool, command: Command, drawn: [JurorId], after: 
     :defer(deferred, date) => only_jurors_change and every id: JurorId {
       after.jurors.get(id)
         == if id == deferred {
-          Juror {
-            place: :in_pool,
-            deferred_to: date,
-            taken_off: panel_to_tell(before, command.request),
-          }
+          Juror { place: :in_pool, deferred_to: date, taken_off: before.taken_off_by(id, date) }
         } else {
           before.jurors.get(id)
         }

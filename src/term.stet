@@ -35,14 +35,14 @@ pub data Entry { command: Command, drawn: List<JurorId> }
 // What the clerk is told of a command that was carried out.
 pub data Receipt {
   drawn: List<JurorId> = [],
-  off_panel: PanelName? = none,  // the open panel that a deferral took its juror off, now or before
+  taken_off: PanelName? = none,  // the open panel that a deferral took its juror off, now or before
 }
 
 // The whole reply.
 pub fn Receipt.line(self) -> Text {
   claim result.bytes == promises.reply_to(self)
 
-  if @off_panel is some(name) { "OK off-panel {name}\n" } else { "OK{names.listed(@drawn)}\n" }
+  if @taken_off is some(name) { "OK off-panel {name}\n" } else { "OK{names.listed(@drawn)}\n" }
 }
 
 // One for the entry, and one for each juror that it lists.
@@ -129,7 +129,8 @@ pub fn Term.execute(edit self, command: Command) -> Receipt {
   claim if fails { identical(self, old self) }
   claim if succeeds { @log == old @log + [Entry { command, drawn: result.drawn }] }
   claim if succeeds {
-    result.off_panel == promises.panel_to_tell(old @pool, command.request)
+    result.taken_off
+      == if command.request is :defer(id, date) { (old @pool).taken_off_by(id, date) } else { none }
   }
 
   // Whatever the command, it only draws jurors who may be drawn on its date.
@@ -177,7 +178,7 @@ pub fn Term.execute(edit self, command: Command) -> Receipt {
     :extend(panel, total) => receipt.drawn = @pool.extend(panel, total, command.today)
     :excuse(panel, jurors) => @pool.excuse(panel, jurors)
     :reseat(panel, jurors) => @pool.reseat(panel, jurors, command.today)
-    :defer(juror, date) => receipt.off_panel = @pool.defer(juror, date, command.today)
+    :defer(juror, date) => receipt.taken_off = @pool.defer(juror, date, command.today)
     :serve(panel, jurors) => @pool.serve(panel, jurors)
     :close(panel) => @pool.close(panel)
   }

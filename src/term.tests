@@ -140,14 +140,14 @@ fn Model.execute(edit self, request: Request, today: Date) -> Receipt? {
     :defer(deferred, date) => {
       if not @summoned.has(deferred) or @served.has(deferred) { return none }
       if @to_repeat.get(deferred) is some((first_date, name)) and first_date == date {
-        return Receipt { off_panel: name }
+        return Receipt { taken_off: name }
       }
 
       if date < today { return none }
       @to_repeat.swap_remove(deferred)
       for name, edit members in @open_panels {
         if members.has(deferred) {
-          receipt.off_panel = name
+          receipt.taken_off = name
           @to_repeat[deferred] = (date, name)
         }
 

@@ -9,10 +9,10 @@ pub fn deferral_repeats(term: Term, first: Command, later: Date) -> ProofOnly<Bo
   var server = copy term
   lost = server.execute(first) catch _ { return proof_only(true) }
   again = server.execute(Command { ..first, today: later }) catch refusal {
-    return proof_only(lost.off_panel is none or refusal is :log_full)
+    return proof_only(lost.taken_off is none or refusal is :log_full)
   }
 
-  proof_only(again.off_panel == lost.off_panel)
+  proof_only(again.taken_off == lost.taken_off)
 }
 
 // Nothing calls this. It's here to prove that a clerk who loses the reply to a SERVE, and sends it
