@@ -91,11 +91,8 @@ fn print_replay(log: Path, seed: Seed) {
   }
 
   for name, panel in term.pool.panels { Console.print("{name}{names.listed(panel.drawn)}") }
-  for at in 1..term.log.size {
-    (above, date) = (term.log[at - 1].command.today, term.log[at].command.today)
-    if date < above {
-      Console.print("WARNING: entry {at + 1} goes back from {above} to {date}")
-    }
+  for backward in replay.backward_dates(term.log) {
+    Console.print("WARNING: {backward.explanation()}")
   }
 
   requests = term.log.size.with_noun("request", "requests")

@@ -1,6 +1,7 @@
 // Answers a challenge, by running a log's requests again from the seed.
 part proofs/replay
 
+import time { Date }
 import ./log_lines
 import ./names { JurorId, Seed }
 import ./promises
@@ -89,6 +90,24 @@ fn replay_entry(edit term: Term, number: Int, entry: Entry) {
 
   receipt = term.execute(entry.command) catch refusal { fail Discrepancy.refused(number, refusal) }
   if receipt.drawn != entry.drawn { fail Discrepancy.other_panel(number, receipt.drawn) }
+}
+
+// An entry that's dated before the one above it. A true log has one if the server's clock was put
+// right, but so may a log whose dates were changed to hide an early draw.
+pub type BackwardDate { entry: Int, above: Date, date: Date }
+
+pub fn BackwardDate.explanation(self) -> Text {
+  "entry {@entry} goes back from {@above} to {@date}"
+}
+
+pub fn backward_dates(log: [Entry]) -> List<BackwardDate> {
+  var found = List<BackwardDate>()
+  for at in 1..log.size {
+    (above, date) = (log[at - 1].command.today, log[at].command.today)
+    if date < above { found.push(BackwardDate { entry: at + 1, above, date }) }
+  }
+
+  found
 }
 
 // The text is a whole reply to LOG, and its lines say these entries.
