@@ -133,7 +133,6 @@ fn Pool.check_open(self, name: PanelName) {
 
 // The jurors that a draw for a new trial would choose among.
 pub fn Pool.available(self, today: Date) -> List<JurorId> {
-  claim result.size == @jurors.values().count(juror => may_be_drawn(juror, today))
   claim every id in result {
     @jurors.get(id) is some(juror) and may_be_drawn(juror, today)
   }

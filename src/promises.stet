@@ -27,17 +27,13 @@ pub spec fn draws_in(log: [Entry]) -> Int {
   log.count(entry => entry.command.request is :draw(_, _) | :draw_for(_, _, _) | :extend(_, _))
 }
 
-pub spec fn available_count(before: Pool, today: Date) -> Int {
-  before.jurors.values().count(juror => may_be_drawn(juror, today))
-}
-
 // Whether the command has to be carried out, if the log has room.
 pub spec fn is_valid(before: Pool, command: Command) -> Bool {
   match command.request {
     :summon(ids) => before.jurors.size + ids.size <= 100_000
       and every id in ids { not before.jurors.has(id) }
     :draw(name, size) =>
-      not before.panels.has(name) and size <= available_count(before, command.today)
+      not before.panels.has(name) and size <= before.eligible_count(none, command.today)
     :draw_for(name, size, other) => not before.panels.has(name)
       and before.panels.has(other)
       and size <= before.eligible_count(other, command.today)
@@ -88,7 +84,7 @@ pub spec fn is_true_reason(before: Pool, command: Command, refusal: Refusal) -> 
     :panel_exists(name) => request is :draw(asked, _) and asked == name and before.panels.has(name)
     :too_few(count) => request is :draw(name, size)
       and not before.panels.has(name)
-      and count == available_count(before, command.today)
+      and count == before.eligible_count(none, command.today)
       and count < size
     :no_such_panel(name) => request is :excuse(asked, _) | :serve(asked, _) | :close(asked)
       and asked == name

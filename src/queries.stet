@@ -3,7 +3,6 @@ import time { Date }
 import ./log_lines
 import ./names { JurorId, PanelName, as_words }
 import ./pool { Juror, Panel }
-import ./promises
 import ./spacing { spaced }
 import ./term { Entry, Term }
 
@@ -33,8 +32,7 @@ pub fn answer(term: Term, query: Query) -> Reply {
   }
 
   claim if query is :available(today) {
-    result.text.bytes
-      == "OK ".bytes + signed_decimal(promises.available_count(term.pool, today)) + "\n"
+    result.text.bytes == "OK ".bytes + signed_decimal(term.pool.eligible_count(none, today)) + "\n"
   }
 
   claim if query is :eligible(name, today) and term.pool.panels.has(name) {
