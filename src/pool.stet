@@ -381,6 +381,8 @@ pub fn Pool.reseat(edit self, name: PanelName, ids: [JurorId], today: Date) {
     identical(self, old self)
   }
 
+  // `Term.execute` promises this too, but from there the prover is slow to find the first juror who
+  // is at fault.
   claim if fails Refusal(reason) {
     promises.is_reason_not_to_reseat(old self, name, ids, today, reason)
   }
@@ -447,6 +449,9 @@ pub fn Pool.serve(edit self, name: PanelName, ids: [JurorId]) {
   } else {
     identical(self, old self)
   }
+
+  // This is claimed here for the same reason as in `reseat`.
+  claim if fails Refusal(reason) { promises.is_reason_not_to_serve(old self, name, ids, reason) }
 
   @check_service(name, ids)
   move_to(edit @jurors, ids, :served)

@@ -1,8 +1,8 @@
 // The spec functions that the pool's claims are written in. None of them is run, or shares code
 // with the rules that it judges.
 //
-// One belongs here if a claim in pool.stet needs it, and so it speaks of just jurors and panels.
-// promises.stet builds on these, for whatever speaks of a command, a reply or the log.
+// One belongs here if it speaks of just jurors and panels. promises.stet builds on these, for
+// whatever speaks of a command, a refusal, a reply or the log.
 part of pool
 
 // ---- What holds of every pool.

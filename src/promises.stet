@@ -1,5 +1,8 @@
 // What SPEC.md and README.md promise of each request. The claims of `Term.execute` hold the server
 // to these. They share no code with the rules that they judge, and have the limits written out.
+//
+// A spec function belongs here if it speaks of a command, a refusal, a reply or the log. One that
+// speaks of just jurors and panels belongs in pool_spec.stet.
 import time { Date }
 import ./names { JurorId, PanelName, as_words }
 import ./pool {
@@ -50,71 +53,64 @@ pub spec fn is_valid(before: Pool, command: Command) -> Bool {
 
 // Whether the reason that a clerk is given is true of this command and this pool.
 pub spec fn is_true_reason(before: Pool, command: Command, refusal: Refusal) -> Bool {
-  request = command.request
-  if request is :serve(name, ids) and before.panels.get(name) is some(panel) {
-    // It's about the first juror in the line who can't be recorded.
-    return any at in 0..ids.size {
-      (before.has_on_open_panel(name, ids[..at]) or before.may_serve_late(name, ids[..at]))
-        and serving_obstacle(before, name, panel, ids[at]) == refusal
-    }
-  }
-
-  if request is :draw_for(name, size, other) {
-    if before.panels.has(name) { return refusal == :panel_exists(name) }
-    if not before.panels.has(other) { return refusal == :no_such_panel(other) }
-    eligible = before.eligible_count(other, command.today)
-    return refusal is :too_few(count) and count == eligible and count < size
-  }
-
-  if request is :extend(name, total) {
-    panel = before.panels.get(name) else return refusal == :no_such_panel(name)
-    if not panel.is_open { return refusal == :panel_closed(name) }
-    if total <= panel.drawn.size { return refusal == :already_drawn(panel.drawn.size) }
-    eligible = before.eligible_count(name, command.today)
-    return refusal is :too_few(count) and count == eligible and panel.drawn.size + count < total
-  }
-
-  if request is :reseat(name, ids) {
-    return is_reason_not_to_reseat(before, name, ids, command.today, refusal)
-  }
-
-  match refusal {
-    :already_summoned(id) => request is :summon(ids) and ids.has(id) and before.jurors.has(id)
-    :pool_full => request is :summon(ids) and before.jurors.size + ids.size > 100_000
-    :panel_exists(name) => request is :draw(asked, _) and asked == name and before.panels.has(name)
-    :too_few(count) => request is :draw(name, size)
-      and not before.panels.has(name)
-      and count == before.eligible_count(none, command.today)
-      and count < size
-    :no_such_panel(name) => request is :excuse(asked, _) | :serve(asked, _) | :close(asked)
-      and asked == name
-      and not before.panels.has(name)
-    :panel_closed(name) => request is :excuse(asked, _) | :close(asked)
-      and asked == name
-      and before.panels.get(name) is some(panel)
-      and not panel.is_open
-    :not_on_panel(id) =>
-      request is :excuse(name, ids) and ids.has(id) and before.place_of(id) != :on_panel(name)
-    :no_such_juror(id) => request is :defer(asked, _) and asked == id and not before.jurors.has(id)
-    :already_served(id) =>
-      request is :defer(asked, _) and asked == id and before.place_of(id) == :served
-    :date_past => request is :defer(_, date) and date < command.today
-    :already_drawn(_) | :on_panel(_, _) | :log_full => false
-    :not_drawn(_) | :already_seated(_) | :deferred(_, _) => false
+  today = command.today
+  match command.request {
+    :summon(ids) => is_reason_not_to_summon(before, ids, refusal)
+    :draw(name, size) => is_reason_not_to_draw(before, name, size, none, today, refusal)
+    :draw_for(name, size, other) => is_reason_not_to_draw(before, name, size, other, today, refusal)
+    :extend(name, total) => is_reason_not_to_extend(before, name, total, today, refusal)
+    :excuse(name, ids) => is_reason_not_to_excuse(before, name, ids, refusal)
+    :reseat(name, ids) => is_reason_not_to_reseat(before, name, ids, today, refusal)
+    :serve(name, ids) => is_reason_not_to_serve(before, name, ids, refusal)
+    :defer(id, date) => is_reason_not_to_defer(before, id, date, today, refusal)
+    :close(name) => is_reason_not_to_close(before, name, refusal)
   }
 }
 
-// The first reason that applies, if this juror can't be recorded as serving for the panel of this
-// name.
-spec fn serving_obstacle(before: Pool, name: PanelName, panel: Panel, id: JurorId) -> Refusal? {
-  place = before.place_of(id) else return :not_on_panel(id)
-  if place is :served and panel.drawn.has(id) { return :already_served(id) }
-  if panel.is_open {
-    return if place == :on_panel(name) { none } else { :not_on_panel(id) }
+spec fn is_reason_not_to_summon(before: Pool, ids: [JurorId], refusal: Refusal) -> Bool {
+  (refusal is :already_summoned(id) and ids.has(id) and before.jurors.has(id))
+    or (refusal is :pool_full and before.jurors.size + ids.size > 100_000)
+}
+
+spec fn is_reason_not_to_draw(
+  before: Pool,
+  name: PanelName,
+  size: Int,
+  other: PanelName?,
+  today: Date,
+  refusal: Refusal,
+) -> Bool {
+  if before.panels.has(name) { return refusal == :panel_exists(name) }
+  if other is some(asked) and not before.panels.has(asked) {
+    return refusal == :no_such_panel(asked)
   }
 
-  if place is :served or not panel.released.has(id) { return :not_on_panel(id) }
-  if place is :on_panel(other) { :on_panel(id, other) } else { none }
+  refusal is :too_few(count) and count == before.eligible_count(other, today) and count < size
+}
+
+spec fn is_reason_not_to_extend(
+  before: Pool,
+  name: PanelName,
+  total: Int,
+  today: Date,
+  refusal: Refusal,
+) -> Bool {
+  panel = before.panels.get(name) else return refusal == :no_such_panel(name)
+  if not panel.is_open { return refusal == :panel_closed(name) }
+  if total <= panel.drawn.size { return refusal == :already_drawn(panel.drawn.size) }
+  eligible = before.eligible_count(name, today)
+  refusal is :too_few(count) and count == eligible and panel.drawn.size + count < total
+}
+
+spec fn is_reason_not_to_excuse(
+  before: Pool,
+  name: PanelName,
+  ids: [JurorId],
+  refusal: Refusal,
+) -> Bool {
+  panel = before.panels.get(name) else return refusal == :no_such_panel(name)
+  if not panel.is_open { return refusal == :panel_closed(name) }
+  refusal is :not_on_panel(id) and ids.has(id) and before.place_of(id) != :on_panel(name)
 }
 
 pub spec fn is_reason_not_to_reseat(
@@ -148,6 +144,51 @@ spec fn reseating_obstacle(
   if juror.place is :on_panel(other) { return :on_panel(id, other) }
   if juror.place is :served { return :already_served(id) }
   if juror.deferred_to is some(date) and today < date { :deferred(id, date) } else { none }
+}
+
+pub spec fn is_reason_not_to_serve(
+  before: Pool,
+  name: PanelName,
+  ids: [JurorId],
+  refusal: Refusal,
+) -> Bool {
+  panel = before.panels.get(name) else return refusal == :no_such_panel(name)
+
+  // It's about the first juror in the line who can't be recorded.
+  any at in 0..ids.size {
+    (before.has_on_open_panel(name, ids[..at]) or before.may_serve_late(name, ids[..at]))
+      and serving_obstacle(before, name, panel, ids[at]) == refusal
+  }
+}
+
+// The first reason that applies, if this juror can't be recorded as serving for the panel of this
+// name.
+spec fn serving_obstacle(before: Pool, name: PanelName, panel: Panel, id: JurorId) -> Refusal? {
+  place = before.place_of(id) else return :not_on_panel(id)
+  if place is :served and panel.drawn.has(id) { return :already_served(id) }
+  if panel.is_open {
+    return if place == :on_panel(name) { none } else { :not_on_panel(id) }
+  }
+
+  if place is :served or not panel.released.has(id) { return :not_on_panel(id) }
+  if place is :on_panel(other) { :on_panel(id, other) } else { none }
+}
+
+spec fn is_reason_not_to_defer(
+  before: Pool,
+  id: JurorId,
+  date: Date,
+  today: Date,
+  refusal: Refusal,
+) -> Bool {
+  place = before.place_of(id) else return refusal == :no_such_juror(id)
+  if place is :served { return refusal == :already_served(id) }
+  refusal is :date_past and date < today
+}
+
+spec fn is_reason_not_to_close(before: Pool, name: PanelName, refusal: Refusal) -> Bool {
+  panel = before.panels.get(name) else return refusal == :no_such_panel(name)
+  not panel.is_open and refusal == :panel_closed(name)
 }
 
 pub spec fn reply_to(receipt: Receipt) -> [u8] {
