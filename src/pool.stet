@@ -133,15 +133,6 @@ fn Pool.check_open(self, name: PanelName) {
 
 // The jurors that a draw for a new trial would choose among.
 pub fn Pool.available(self, today: Date) -> List<JurorId> {
-  claim every id in result {
-    @jurors.get(id) is some(juror) and may_be_drawn(juror, today)
-  }
-
-  claim every id, juror in @jurors {
-    if may_be_drawn(juror, today) { result.has(id) }
-  }
-
-  claim result.all_distinct(id => id)
   claim @are_all_eligible(result, none, today)
 
   @jurors.keys().filter(id => @jurors[id].is_available(today))

@@ -133,17 +133,16 @@ pub fn Term.execute(edit self, command: Command) -> Receipt {
       == if command.request is :defer(id, date) { (old @pool).taken_off_by(id, date) } else { none }
   }
 
-  // Whatever the command, it only draws jurors who may be drawn on its date.
+  // Whatever the command, it only draws jurors who may be drawn on its date. This and the last two
+  // claims rule out harm without going through promises.stet, so a slip there can't hide it.
   claim if succeeds {
     every id in result.drawn {
       (old @pool).jurors.get(id) is some(juror) and pool.may_be_drawn(juror, command.today)
     }
   }
 
+  // `is_outcome` has a draw's size, but would allow one juror to be counted twice.
   claim if succeeds { result.drawn.all_distinct(id => id) }
-  claim if succeeds and command.request is :draw(_, size) | :draw_for(_, size, _) {
-    result.drawn.size == size
-  }
 
   // Whatever the command, a juror is only recorded as serving for a panel that drew them, and never
   // while they're on another.

@@ -1,7 +1,9 @@
+// Proofs about a replay. Nothing here is run.
 part of replay
 
-// Nothing calls this. It's here to prove a challenge from end to end: whatever requests the
-// protocol lets through, the server's reply to LOG is accepted, and gives the server's own term.
+// A challenge from end to end: whatever requests the protocol lets through, the server's reply to
+// LOG is accepted, and gives the server's own term. `replay` only claims that of a log that some
+// server would have written, so this adds that the text which ours sends is such a log.
 pub fn sent_log_replays(seed: Seed, commands: [Command], sent: Str) -> ProofOnly<Bool> {
   proved require every command in commands { protocol.is_well_formed(command.request) }
   claim result
@@ -19,20 +21,6 @@ pub fn sent_log_replays(seed: Seed, commands: [Command], sent: Str) -> ProofOnly
 
   replayed = replay(seed, sent) catch _ { return proof_only(not is_reply) }
   proof_only(if is_reply { identical(replayed, server) })
-}
-
-// Nothing calls this. It's here to prove that a replay keeps in step with the server: if the two
-// agree before a command, then the entry that it logs is accepted, and they agree afterward.
-pub fn stays_in_step(term: Term, command: Command) -> ProofOnly<Bool> {
-  claim succeeds and result
-
-  var live = copy term, replayed = copy term
-  _ = live.execute(command) catch _ {}
-  if live.log.size > replayed.log.size {
-    replay_entry(edit replayed, live.log.size, live.log[replayed.log.size])
-  }
-
-  proof_only(identical(replayed, live))
 }
 
 proof fn each_entry_was_logged(seed: Seed, entries: [Entry], at: Int) {

@@ -1,7 +1,9 @@
+// Nothing calls these. Each claim of `Term.execute` is about one command, and these add what
+// happens when the same request is sent twice.
 part of term
 
-// Nothing calls this. It's here to prove that a clerk who loses the reply to a deferral can send it
-// again, on any day, and still learn which courtroom to tell.
+// A clerk who loses the reply to a deferral can send it again, on any day, and still learn which
+// courtroom to tell.
 pub fn deferral_repeats(term: Term, first: Command, later: Date) -> ProofOnly<Bool> {
   proved require first.request is :defer(_, _)
   claim result
@@ -15,8 +17,8 @@ pub fn deferral_repeats(term: Term, first: Command, later: Date) -> ProofOnly<Bo
   proof_only(again.taken_off == lost.taken_off)
 }
 
-// Nothing calls this. It's here to prove that a clerk who loses the reply to a SERVE, and sends it
-// again, is told that the jury has been recorded.
+// A clerk who loses the reply to a SERVE, and sends it again, is told that the jury has been
+// recorded.
 pub fn service_repeats(term: Term, first: Command, later: Date) -> ProofOnly<Bool> {
   proved require first.request is :serve(_, ids) and ids.size > 0
   proved require term.pool.panels_match_places()
