@@ -1,26 +1,57 @@
 # Jury pool
 
-A TCP server from which clerks draw jury panels. It carries out requests one at a time and logs them, so that the term's seed and its log give every panel again if a draw is challenged. NOTES.md has the finer rules.
+This is a server from which a court's clerks draw jurors for trials. If a draw is challenged, it lets the court show that nobody chose who was drawn.
 
-## Running it
+A court sits for a period that's called a *term*, and summons a *pool* of residents for it. When a trial needs jurors, a clerk draws a *panel*, which is the group that's sent to the courtroom for the jury to be chosen from. Those who are chosen *serve*, and are finished for the term. The rest go back to the pool.
 
-    stet build
-    tmp/main serve --listen 127.0.0.1:7000 --data data --seed spring --zone America/Chicago
+The draws are decided by the *seed*, which is a piece of text that the court announces at the start of term. The server carries out requests one at a time, and keeps a *log* of those that it didn't refuse. Anyone with the seed and the log can *replay* the term, and get every panel again.
 
-A data folder holds one term, and keeps the seed that it began with. `--zone` is the court's time zone, which decides when a deferral date begins.
-The shell may change a seed that has punctuation, so enter it with `read -r seed` and pass `--seed="$seed"`, as a challenger does below. `SEED` shows the one that the server got.
-Stop it with SIGTERM before an upgrade, since a new build won't recover from an old one's crash. Don't force it with `DATA_NEW_RULES=1`, which could carry out a `SERVE` that the old build had refused. An earlier build can't read what this one saves, so copy the folder first if you may want to go back.
+## One trial, from summons to replay
 
-Any client that sends lines will do. In another terminal, with bash alone:
+Build the program, and start a term with the seed `spring`:
+
+    $ stet build
+    $ tmp/main serve --listen 127.0.0.1:7000 --data data --seed spring --zone America/Chicago
+    listening on 127.0.0.1:7000
+
+It keeps the term in the folder `data`. The first time, it also warns that it's starting with no data, which is right for a new term.
+
+A clerk sends one request on each line, and any client that sends lines will do. Open bash in another terminal, in the same folder, and connect. Here `ask` sends a request and prints its reply.
 
     $ exec 3<>/dev/tcp/127.0.0.1/7000
-    $ printf 'SUMMON A B C D E F G H\nDRAW lee 3\nDRAW cho 6\nSERVE lee C\nCLOSE lee\n' >&3
-    $ head -n 5 <&3
+    $ ask() { echo "$*" >&3; head -n 1 <&3; }
+
+Summon eight jurors, whose IDs are A to H, and draw a panel of three with the name `lee`. Another courtroom can't then have six, since only five are left.
+
+    $ ask SUMMON A B C D E F G H
     OK
+    $ ask DRAW lee 3
     OK G C B
+    $ ask DRAW cho 6
     ERR too-few 5
+
+The judge sends B back, and C is chosen. Record that before you close the panel, which returns G to the pool too.
+
+    $ ask EXCUSE lee B
     OK
+    $ ask SERVE lee C
     OK
+    $ ask CLOSE lee
+    OK
+
+Now suppose that the draw is challenged. Save the log, and replay it with the announced seed, which you type when `read -r seed` waits for it.
+
+    $ echo LOG >&3
+    $ (read -r ok count; echo "$ok $count"; head -n "$count") <&3 > term.log
+    $ read -r seed
+    spring
+    $ tmp/main replay --seed="$seed" term.log
+    lee G C B
+    MATCH: 1 panel from 5 requests
+
+The replay drew the same panel, in the same order. Leave the server running for the later examples, or stop it with Ctrl-C.
+
+The rest of this page covers the requests, some harder days in court, looking after the server, and [what's proved](#whats-proved). NOTES.md has the finer rules.
 
 ## The protocol
 
@@ -84,19 +115,9 @@ It's done for all of the jurors named or for none, and a refusal names the first
 
 ## When a draw is challenged
 
-Save the log, and replay it with the announced seed. The replay needs no server, and exits with 1 at the first entry that doesn't match.
+Save the log and replay it, as in the first example. The replay needs no server. It prints each panel once, in the order opened, with all of its jurors as `PANEL` lists them. If an entry doesn't match, it prints only `MISMATCH` and the reason, and exits with 1.
 
-Here and in the checks by hand, `read -r seed` waits for you to type the seed. Type it exactly as it was announced, with no quotes added, and don't put it in the command itself, where the shell could change it.
-
-    $ echo LOG >&3
-    $ (read -r ok count; echo "$ok $count"; head -n "$count") <&3 > term.log
-    $ read -r seed
-    spring
-    $ tmp/main replay --seed="$seed" term.log
-    lee G C B
-    MATCH: 1 panel from 4 requests
-
-It prints each panel once, in the order opened, with all of its jurors as `PANEL` lists them.
+There and in the checks by hand below, `read -r seed` waits for you to type the seed. Type it exactly as it was announced, with no quotes added, and don't put it in the command itself, where the shell could change it.
 
 If the log matches, each entry that's dated before the one just above it gets a line between the panels and `MATCH`, and the exit code is still 0:
 
@@ -115,15 +136,19 @@ A draw can also be checked without this program. Each `DRAW` and `EXTEND` in the
 
 ## When a trial needs more jurors
 
-Top up an open panel with `EXTEND`. Its total counts everyone who was ever drawn for the panel, so add the number that you need to the number that `PANEL` lists. For a fresh panel, as after a mistrial, use `DRAW … FOR`. Going on from above:
+Top up an open panel with `EXTEND`. Its total counts everyone who was ever drawn for the panel, so add the number that you need to the number that `PANEL` lists. For a fresh panel, as after a mistrial, use `DRAW … FOR`. This goes on from the first example:
 
-    $ printf 'DRAW cho 3\nEXCUSE cho B\nAVAILABLE cho\nEXTEND cho 5\nDRAW cho-2 2 FOR cho\nTRIAL cho\n' >&3
-    $ head -n 6 <&3
+    $ ask DRAW cho 3
     OK E B A
+    $ ask EXCUSE cho B
     OK
+    $ ask AVAILABLE cho
     OK 4
+    $ ask EXTEND cho 5
     OK G F
+    $ ask DRAW cho-2 2 FOR cho
     OK D H
+    $ ask TRIAL cho
     OK cho cho-2
 
 The log has the top-up as `EXTEND cho 5 = G F`. To check it by hand, count the log's lines that have an `=`, up to and including that one, which makes it draw 3. Then list who was eligible. C had served, and this trial had already drawn E, B and A, so B is left out though they were back in the pool. Anyone who was deferred or on another open panel would be left out too.
@@ -136,12 +161,13 @@ The log has the top-up as `EXTEND cho 5 = G F`. To check it by hand, count the l
 
 ## When a juror has to be put back
 
-If a strike is overturned, or the wrong juror was excused, use `RESEAT` while the panel is still open. They're then a member like the rest. It isn't a draw, so it takes no draw's number, and changes neither what `PANEL` lists nor the total that `EXTEND` counts. Going on from above:
+If a strike is overturned, or the wrong juror was excused, use `RESEAT` while the panel is still open. They're then a member like the rest. It isn't a draw, so it takes no draw's number, and changes neither what `PANEL` lists nor the total that `EXTEND` counts. This puts back the juror who was excused from `cho` above:
 
-    $ printf 'MEMBERS cho\nRESEAT cho B\nMEMBERS cho\n' >&3
-    $ head -n 3 <&3
+    $ ask MEMBERS cho
     OK E A G F
+    $ ask RESEAT cho B
     OK
+    $ ask MEMBERS cho
     OK E B A G F
 
 It's done for all of the jurors named or for none, and a refusal names the first who can't be put back:
@@ -153,6 +179,14 @@ It's done for all of the jurors named or for none, and a refusal names the first
 | `on-panel juror panel` | They're now on that open panel, whose clerk has to send them back first |
 | `already-served juror` | They've been recorded as serving, for this panel or another |
 | `deferred juror date` | They're deferred to that date. If the court has withdrawn the deferral, defer them to today first |
+
+## Looking after the server
+
+A data folder holds one term, and keeps the seed that it began with. `--zone` is the court's time zone, which decides when a deferral date begins.
+
+A seed has 1 to 256 ASCII characters, with no spaces. The shell may change one that has punctuation, so enter it with `read -r seed` and pass `--seed="$seed"`, as a challenger does. `SEED` shows the one that the server got.
+
+Stop the server with SIGTERM before an upgrade, since a new build won't recover from an old one's crash. Don't force it with `DATA_NEW_RULES=1`, which could carry out a `SERVE` that the old build had refused. An earlier build may not be able to read what a later one saves, so copy the folder first if you may want to go back.
 
 ## Limits
 
@@ -166,11 +200,25 @@ It's done for all of the jurors named or for none, and a refusal names the first
 
 ## What's proved
 
+A rule that's *proved* has been checked by the compiler for every possible input. One that's *only tested* has been tried on examples, on random terms or with simulated failures.
+
+The court's four main rules are proved:
+- A juror is never on two open panels.
+- A draw gives exactly the number asked for, or it's refused with the number available and changes nothing.
+- A deferred juror is never drawn before their date. Working out the court's date from the clock is only tested.
+- The seed and the log give the same panels again, member for member and in the same order. That's proved from the start of term, so it relies on the term coming back as it was after each restart or upgrade.
+
+It's also proved that a juror who has been recorded as serving is never drawn again, and that a request which the rules allow is carried out unless the log is full.
+
+What surrounds those rules is only tested: the connections, clerks acting at the same time, saving the term and loading it again, and what the replay prints. To check it all, run `stet prove --thorough` and then `stet test --thorough --scripts`.
+
+### In detail
+
 The proofs cover reading a request's line, carrying it out, answering a query, and the replay. They stop at the connection, the clock and the disk, and they assume that memory doesn't run out. src/promises.stet says what each request has to do.
 
 Two things apply throughout. Where a rule says that a request is carried out, or why it's refused, it assumes that the log isn't full. And a rule marked † is proved from the start of term, but isn't checked again when a saved term is loaded, so after a restart it relies on the term coming back as it was.
 
-Any request
+#### Any request
 - A line is read as a request or a query if it's a correct way to write that one, and never otherwise. One with a carriage return straight before any word but the first is never read as either.
 - Reading a line, carrying out a request and replaying a log always finish, and never crash.
 - A well-formed request is carried out if the rules allow it. Otherwise it's refused for a reason that's true, and changes nothing. `pool-full` and `log-full` come only at the limits above.
@@ -178,7 +226,7 @@ Any request
 - A juror only joins a panel that has drawn them. They never join one while they're on another, after serving or before their deferral date.
 - A deferral stops keeping a juror out of draws on its date, and only another deferral changes it.
 
-Draws
+#### Draws
 - A `DRAW` or an `EXTEND` gives exactly the number needed, or is refused with the first reason that applies. `too-few` has the number eligible, and `already-drawn` the number drawn for the panel.
 - A draw takes the eligible jurors with the lowest tickets, lowest first, and nobody twice.
 - No juror is drawn twice for one trial. †
@@ -186,12 +234,12 @@ Draws
 - Only a `DRAW` adds a panel. That panel begins a trial or joins the one named, and never leaves it.
 - Only an `EXTEND` adds to the jurors drawn for a panel, and they go after its earlier ones.
 
-Putting jurors back
+#### Putting jurors back
 - `RESEAT` puts back those named if the panel is open and drew them all, and none is on an open panel, has served or is deferred to a later date.
 - Otherwise the refusal says that the panel is missing or closed, or names the first juror who can't be put back, with the first reason that applies.
 - It takes no draw's number, and doesn't change what `PANEL` lists.
 
-Closing and serving
+#### Closing and serving
 - `CLOSE` returns everyone who is still on the panel to the pool, and nobody else. The panel remembers just who they were, and never changes again.
 - `SERVE` on a closed panel records those named if it remembers them all, and none has served or is on an open panel.
 - Whether the panel is open or closed, a refused `SERVE` names the first juror who can't be recorded, with the first reason that applies. That's `already-served` just if the panel drew them and they've served.
@@ -199,23 +247,24 @@ Closing and serving
 - Only `SERVE` records a juror as serving, and never while they're on another open panel. Service is final.
 - A juror is only recorded as serving for a panel that drew them. †
 
-What a clerk is shown
+#### What a clerk is shown
 - A request that's carried out gets `OK`, followed by any jurors that it drew. A deferral's reply names a panel if it took the juror off that panel.
 - If this build carried that deferral out, repeating it names the panel again, on any day, until the panel closes or the juror gets another date, joins a panel or is recorded as serving. No other reply says `off-panel`. †
 - `MEMBERS` never shows a juror on two panels at once, or anyone on a closed one.
 - `MEMBERS` shows each juror who is on the panel, once, in the order drawn. †
 - `AVAILABLE` gives the number who could be drawn, for a new trial or for the panel's. `TRIAL` gives just that trial's panels, in the order opened. `JUROR` and `PANEL` give the true state of a juror or a panel, or say that there's no such one. `SEED` gives the term's seed.
 
-A challenge
+#### A challenge
 - Every request that's carried out is added to the log with the jurors that it drew, and no entry is ever changed. `LOG` gives all of it.
 - That reply replays with the term's seed, and gives the same panels, member for member and in the same order. † If an earlier build began the term, this is only tested.
 - A replay accepts a log only if a server with that seed would have logged just those entries, on the dates that they give. So it rejects a panel that the seed doesn't give, and a request that would have been refused. It can't show that those dates are true, or that the log is the court's own (see Limits).
 
-An upgrade
+#### An upgrade
 - Only one step is proved. A term from before `SERVE` worked on closed panels is converted once it has been read, and that keeps its seed, its log, its jurors, and each panel as it was drawn, open or closed. Reading what any earlier build saved is only tested.
 
 ## What's only tested
 
+These are tested, and no proof covers them:
 - The connection: splitting what arrives into lines, passing each to the proved code, and sending the reply, or `ERR busy` when there's no room.
 - Working out the court's date, on which every deferral depends.
 - The words after `ERR` when a request is refused, and which reason a malformed line gets.
@@ -223,7 +272,7 @@ An upgrade
 - That clerks who act at the same time get what they would in turn.
 - That a term comes back as it was after a restart or an upgrade, and that confirmed requests survive a crash, a power cut or a full disk.
 - Working out from an older term's log who was on each panel when it closed, and that each of its panels loads as a trial by itself, and can have jurors put back.
-- That the commands above for a replay and for both checks by hand agree with the server, for each character that a seed can have.
+- That this page's examples run as shown, and that its commands for a replay and for both checks by hand agree with the server, for each character that a seed can have.
 - That each juror is equally likely to be drawn.
 - The largest term, on real sockets. A draw from 100,000 jurors takes about 60 ms, even for a trial that has drawn most of them, and as long again in a replay, so 1,500 of them replay in over a minute. A `RESEAT` on a panel of 100,000 takes under 10 ms. A full log takes 200 to 650 MB of memory.
 
