@@ -79,7 +79,7 @@ A request is one line of words, and its reply is `OK …` or `ERR reason …`. A
 
 A *trial* is a group of panels. A juror is *eligible* for it if they're available and none of its panels has ever drawn them, however they left. A trial only draws eligible jurors, and other trials can still draw the rest.
 
-A line ends with a line feed. Tabs and carriage returns count as spaces, except that a line is refused if a carriage return comes straight before any word but the first, since that may be two commands.
+A line ends with a line feed. Tabs and carriage returns count as spaces, except that a line is refused if a carriage return comes straight before any word but the first, since that may be two commands. A carriage return that's followed by a space is just a gap, so it can still join two commands. With ␍ for one, `SUMMON I␍ SUMMON J` summons I, J and a juror called SUMMON.
 
 A juror's ID has up to 32 capitals, digits and hyphens. A panel's name has up to 64 letters, digits and `-_.:/`.
 
@@ -95,7 +95,15 @@ A juror's ID has up to 32 capitals, digits and hyphens. A panel's name has up to
 | `unknown-command`, `line-too-long`, `busy`, `down` | The line is blank or isn't a command, it's over 64 KB, the server has no room for the connection, or it can't save. The connection is closed |
 | `unconfirmed` | The request may or may not have been saved. The connection is closed |
 
-Apart from `unconfirmed`, an `ERR` means that nothing changed. A line that gets no reply may or may not have been carried out. If a `DRAW` gets `unconfirmed` or no reply, send it again with the same name. It can't draw a second panel, and if it gets `panel-exists`, `PANEL` shows the first. An `EXTEND` can be sent again with the same total, and if it gets `already-drawn`, `PANEL` shows who was added. So can a `RESEAT`, which gets `already-seated` if the first went through.
+## When a reply is lost
+
+Apart from `unconfirmed`, an `ERR` means that the line which got it changed nothing. A line that gets no reply may or may not have been carried out.
+
+If a `DRAW` gets `unconfirmed` or no reply, send it again with the same name. It can't draw a second panel, and if it gets `panel-exists`, `PANEL` shows the first. An `EXTEND` can be sent again with the same total, and if it gets `already-drawn`, `PANEL` shows who was added.
+
+Once the log is full, every request that would change something gets `log-full`, and that includes the draw that filled it, if it's sent again. `PANEL` shows that the draw went through.
+
+A `RESEAT` that's sent again gets `already-seated` if the first went through and the juror is still on the panel. But if they were struck again in between, it gets `OK` and puts them back again, so ask the courtroom before you repeat one.
 
 A `DEFER` can be sent again with the same date. If the first took the juror off a panel, it gets `OK off-panel panel` each time, even after a restart, and is logged each time, so the log mustn't be full. That lasts until the panel closes, or the juror is deferred to another date, is drawn or put back on any panel, or is recorded as serving. Repeating a deferral that an earlier build carried out gets a plain `OK`.
 
@@ -186,7 +194,23 @@ A data folder holds one term, and keeps the seed that it began with. `--zone` is
 
 A seed has 1 to 256 ASCII characters, with no spaces. The shell may change one that has punctuation, so enter it with `read -r seed` and pass `--seed="$seed"`, as a challenger does. `SEED` shows the one that the server got.
 
+If `--data` is mistyped, the server begins a new term in that folder, with only a warning as it starts. So once a term has begun, start the server with `DATA_THERE=1` in its environment. It then refuses a folder that's missing or holds no term.
+
+Stop the server before you move or copy its folder. A request that comes just after a move can be confirmed, and saved only in the moved folder.
+
 Stop the server with SIGTERM before an upgrade, since a new build won't recover from an old one's crash. Don't force it with `DATA_NEW_RULES=1`, which could carry out a `SERVE` that the old build had refused. An earlier build may not be able to read what a later one saves, so copy the folder first if you may want to go back.
+
+The server and the replay have these exit codes:
+
+| Exit code | Meaning |
+|-|-|
+| 0 | The server was stopped cleanly, or the log matches, with or without warnings |
+| 1 | The log doesn't match or can't be read, the server can't listen, or there was a failure that isn't listed below |
+| 2 | An option is wrong, or the server won't start on this folder, because it has another seed, another build crashed in it, or it holds no term and `DATA_THERE=1` is set |
+| 3 | Another server is using the folder |
+| 4 | The folder's data is damaged |
+
+Stet's runtime also exits with 101 after a panic, and with 102 if it runs out of memory.
 
 ## Limits
 
@@ -196,7 +220,7 @@ Stop the server with SIGTERM before an upgrade, since a new build won't recover 
 - An excused juror is never drawn again for that trial, though `RESEAT` can put them back, and any other trial can draw them. A plain `DRAW` begins a new trial whatever its name, so use `EXTEND` or `DRAW … FOR` for the same case. Trials can't be joined afterward, and each panel from before there were trials is one by itself. To keep someone out for the term, defer them past its end.
 - Recorded service is final, and a closed panel never reopens.
 - Once the log is full, nothing can be changed, and open panels can't be closed. A panel can be any size, so nine draws of a whole pool of 100,000 fill it, where 1,500 panels of 60 use under a third.
-- If the disk damages the end of the journal after a crash, the server starts with a warning and without those requests, even ones that it had confirmed.
+- The server saves each request in a file of its folder that's called the journal. If the disk damages the end of that after a crash, the server starts without those requests, even ones that it had confirmed. It warns of a record that's damaged, but gives no warning if whole records are lost. So after trouble with the disk, compare `LOG` with the office's own records.
 
 ## What's proved
 

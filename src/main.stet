@@ -37,8 +37,7 @@ data ReplayOptions {
   seed: Seed,  // the seed that was announced for the term
 }
 
-// The exit code is 2 for a bad option, 3 if the data is in use, 4 if it's damaged, and 1 for any
-// other failure, including a log that doesn't replay.
+// README.md lists the exit codes.
 fn main() {
   match cli.read<Action>("jury") {
     :serve(options) => serve(options)
