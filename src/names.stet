@@ -18,7 +18,7 @@ pub fn listed(names: [Text]) -> Text {
   claim if every name in names { is_juror_id(name) or is_panel_name(name) } {
     result.bytes.word_list() == as_words(names)
   } by {
-    spaced_splits_back(as_words(names), [])
+    spaced_splits_back(as_words(names), [])  // It applies since neither kind of name has a space.
   }
 
   var text = ""
