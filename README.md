@@ -2,7 +2,7 @@
 
 This is a server from which a court's clerks draw jurors for trials. If a draw is challenged, it lets the court show that nobody chose who was drawn.
 
-A court sits for a period that's called a *term*, and summons a *pool* of residents for it. When a trial needs jurors, a clerk draws a *panel*, which is the group that's sent to the courtroom for the jury to be chosen from. Those who are chosen *serve*, and are finished for the term. The rest go back to the pool.
+A court sits for a period that's called a *term*, and summons a *pool* of residents for it. When a trial needs jurors, a clerk draws a *panel*, which is the group that's sent to the courtroom for the jury to be chosen from. Those who are chosen *serve*, and are finished for the term. The rest go back to the pool, as does anyone who is *excused* or struck from the panel. A juror who is *deferred* can't be drawn until a named date.
 
 The draws are decided by the *seed*, which is a piece of text that the court announces at the start of term. The server carries out requests one at a time, and keeps a *log* of those that it didn't refuse. Anyone with the seed and the log can *replay* the term, and get every panel again.
 
@@ -105,7 +105,7 @@ Once the log is full, every request that would change something gets `log-full`,
 
 A `RESEAT` that's sent again gets `already-seated` if the first went through and the juror is still on the panel. But if they were struck again in between, it gets `OK` and puts them back again, so ask the courtroom before you repeat one.
 
-A `DEFER` can be sent again with the same date. If the first took the juror off a panel, it gets `OK off-panel panel` each time, even after a restart, and is logged each time, so the log mustn't be full. That lasts until the panel closes, or the juror is deferred to another date, is drawn or put back on any panel, or is recorded as serving. Repeating a deferral that an earlier build carried out gets a plain `OK`.
+A `DEFER` can be sent again with the same date. If the first took the juror off a panel, it gets `OK off-panel panel` each time, even after a restart, and is logged each time, so the log mustn't be full. That lasts until the panel closes, or the juror is deferred to another date, is drawn or put back on any panel, or is recorded as serving. Early builds didn't save that panel, so repeating a deferral that one of them carried out gets a plain `OK`.
 
 A `SERVE` can be sent again too, whether its panel is open or closed, and gets `already-served` if the first went through. That's the reason for any juror whom the panel drew and who has been recorded as serving, for it or for another.
 
@@ -220,7 +220,7 @@ Stet's runtime also exits with 101 after a panic, and with 102 if it runs out of
 - An excused juror is never drawn again for that trial, though `RESEAT` can put them back, and any other trial can draw them. A plain `DRAW` begins a new trial whatever its name, so use `EXTEND` or `DRAW … FOR` for the same case. Trials can't be joined afterward, and each panel from before there were trials is one by itself. To keep someone out for the term, defer them past its end.
 - Recorded service is final, and a closed panel never reopens.
 - Once the log is full, nothing can be changed, and open panels can't be closed. A panel can be any size, so nine draws of a whole pool of 100,000 fill it, where 1,500 panels of 60 use under a third.
-- The server saves each request in a file of its folder that's called the journal. If the disk damages the end of that after a crash, the server starts without those requests, even ones that it had confirmed. It warns of a record that's damaged, but gives no warning if whole records are lost. So after trouble with the disk, compare `LOG` with the office's own records.
+- The server saves each request in a file of its folder that's called the journal. If the disk damages the end of that after a crash, the server starts without those requests, even ones that it had confirmed. It warns if a record is cut short, but gives no warning if whole records are lost. So after trouble with the disk, compare `LOG` with the office's own records.
 
 ## What's proved
 
@@ -228,9 +228,9 @@ A rule that's *proved* has been checked by the compiler for every possible input
 
 The court's four main rules are proved:
 - A juror is never on two open panels.
-- A draw gives exactly the number asked for, or it's refused with the number available and changes nothing.
+- A draw gives exactly the number asked for, or it's refused and changes nothing. If there are too few jurors, the refusal says how many there are.
 - A deferred juror is never drawn before their date. Working out the court's date from the clock is only tested.
-- The seed and the log give the same panels again, member for member and in the same order. That's proved from the start of term, so it relies on the term coming back as it was after each restart or upgrade.
+- The seed and the log give the same panels again, member for member and in the same order. That's proved from the start of term, so it relies on the term coming back as it was after each restart. For a term that an earlier build began, it's only tested.
 
 It's also proved that a juror who has been recorded as serving is never drawn again, and that a request which the rules allow is carried out unless the log is full.
 
